@@ -1,0 +1,44 @@
+// Measured times, and estimates for the boundaries that have only an order.
+
+// A measured time, in milliseconds from the start of the recording.
+pub type Millis = u32
+
+// What can be said of when a boundary is. This is only for showing: no edit takes one, and no file
+// holds one.
+pub type Reading = measured(Millis) | estimated(Int) | unknown
+
+// Spreads each run of unmeasured boundaries evenly between the measured ones around it.
+pub fn readings(boundaries: [Millis?]) -> List<Reading> {
+  var found = List.filled(boundaries.size, Reading.unknown)
+  var previous: (Size, Millis)? = none
+  for at, boundary in boundaries {
+    time = boundary else continue
+    found[at] = :measured(time)
+    if previous is some((from, from_time)) {
+      for between in from + 1..at {
+        share = (Int(time) - from_time) * (between - from) / (at - from)
+        found[between] = :estimated(from_time + share)
+      }
+    }
+
+    previous = (at, time)
+  }
+
+  found
+}
+
+pub fn seconds(millis: Int) -> Text {
+  require millis >= 0
+
+  "{millis / 1000}.{(millis % 1000).zero_pad(3)}"
+}
+
+pub Reading is Shown {
+  fn text(self) -> Text {
+    match self {
+      :measured(time) => seconds(time)
+      :estimated(time) => "~{seconds(time)}"
+      :unknown => "?"
+    }
+  }
+}
