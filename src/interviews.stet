@@ -1,0 +1,96 @@
+// An interview is a valid track for each speaker. It's what one file holds.
+import crc
+import cursor
+import unicode
+import ./layers { Flaw, is_valid }
+import ./tracks { Track }
+import ./wire
+
+pub type Interview { pub readonly tracks: List<Track> = [] }
+  claim every track in @tracks { is_valid(track) }
+
+pub fn Interview.new() -> Interview { Interview {} }
+
+// ## Speakers
+
+pub type SpeakerError = bad_code(Text) | taken(Text)
+
+pub SpeakerError is Shown {
+  fn text(self) -> Text {
+    match self {
+      :bad_code(code) =>
+        "\"{code}\" can't be a speaker's code, which has only letters, digits, _ and -"
+      :taken(code) => "there's already a speaker {code}"
+    }
+  }
+}
+
+fn check_code(earlier: [Track], code: Str) {
+  is_well_formed = code.chars.all(c => unicode.is_letter(c) or c.is_digit() or c is '_' | '-')
+  if code.is_empty() or not is_well_formed { fail SpeakerError.bad_code(code) }
+  if earlier.any(track => track.speaker == code) { fail SpeakerError.taken(code) }
+}
+
+pub fn Interview.add_speaker(edit self, code: Str) {
+  check_code(@tracks, code)
+  @tracks.push(Track { speaker: code })
+}
+
+// ## Files
+
+const signature = "TIER"
+const version: u8 = 1
+
+pub type Unreadable = other_format | other_version(u8) | damaged(Text)
+
+pub Unreadable is Shown {
+  fn text(self) -> Text {
+    match self {
+      :other_format => "it isn't a tier file"
+      :other_version(found) =>
+        "it's in version {found} of the format, and only version {version} is known"
+      :damaged(how) => "it's damaged: {how}"
+    }
+  }
+}
+
+pub fn Interview.encode(self) -> List<u8> {
+  var file = copy signature.bytes
+  file.push(version)
+  file.append(wire.encode(@tracks))
+  file.put_be32(crc.crc32(0, file))
+  file
+}
+
+pub fn decode(file: [u8]) -> Interview {
+  body = unwrap(file)
+  found = wire.decode(body) catch e {
+    fail Unreadable.damaged(match e {
+      cursor.Error(_) => "a count or a size is larger than the file has room for"
+      wire.Malformed(how) => how.message
+    })
+  }
+
+  for at, track in found {
+    check_code(found[..at], track.speaker) catch e { fail Unreadable.damaged("{e}") }
+    if layers.flaw(track) is some(flaw) {
+      fail Unreadable.damaged("in {track.speaker}'s tiers, {flaw.message}")
+    }
+  }
+
+  Interview { tracks: found }
+}
+
+// Returns what's between the header and the checksum.
+fn unwrap(file: [u8]) -> [u8] {
+  rest = file.strip_prefix(signature) else fail Unreadable.other_format
+  if rest.first() is some(found) and found != version { fail Unreadable.other_version(found) }
+  if rest.size < 5 { fail Unreadable.damaged("it's cut short") }
+
+  checksum_at = file.size - 4
+  if file.be32(checksum_at) != crc.crc32(0, file[..checksum_at]) {
+    fail Unreadable.damaged("its checksum is wrong")
+  }
+
+  rest[1..rest.size - 4]
+}
