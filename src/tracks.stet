@@ -32,3 +32,39 @@ pub fn Track.boundaries_in_use(self) -> List<Bool> {
 
   is_used
 }
+
+// ## Finding annotations
+
+pub table Tier.parent(self) -> Tier? {
+  :utterance            => none
+  :word or :translation => :utterance
+  :sound                => :word
+}
+
+// The tier that an annotation on this one is divided into.
+pub table Tier.parts(self) -> Tier? {
+  :utterance             => :word
+  :word                  => :sound
+  :sound or :translation => none
+}
+
+// Where an annotation is kept in its track.
+pub data Place { tier: Tier, index: Size }
+
+pub fn Track.at(self, place: Place) -> edit Annotation { @tiers[Int(place.tier)][place.index] }
+
+// Returns the annotations on `tier` that lie wholly between two boundaries, in order.
+pub fn Track.between(self, tier: Tier, start: Int, end: Int) -> List<Place> {
+  first = @on(tier).partition_point(each => each.start < start)
+  past = @on(tier).partition_point(each => each.end <= end)
+  List.filled_by(max(past - first, 0), offset => Place { tier, index: first + offset })
+}
+
+pub fn Track.inside(self, parent: Place, tier: Tier) -> List<Place> {
+  @between(tier, @at(parent).start, @at(parent).end)
+}
+
+pub fn Track.parent_of(self, child: Place) -> Place? {
+  tier = try child.tier.parent()
+  Place { tier, index: @on(tier).partition_point(each => each.end < @at(child).end) }
+}

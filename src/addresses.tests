@@ -1,0 +1,33 @@
+import ./samples { ann }
+
+fn label_at(text: Str) -> Text? {
+  track = ann()
+  track.at(try (try Address.read(text)).find_in(track)).label
+}
+
+test "numbers count from the start of the parent" {
+  expect label_at("ANN:2") == "sat down"
+  expect label_at("ANN:2.1") == "sat"
+  expect label_at("ANN:1.2.3") == "t"
+  expect label_at("ANN:1.t") == "le chat"
+}
+
+test "an address can't reach into the next parent" {
+  expect label_at(each("ANN", "ANN:3", "ANN:1.3", "ANN:1.1.1", "ANN:2.t")) is none
+}
+
+test "a malformed address isn't read" {
+  text = each("", ":1", "A:", "A:0", "A:-1", "A:1.", "A:t", "A:1.1.t", "A:1.t.1", "A:1.1.1.1")
+  expect Address.read(text) is none
+}
+
+test "each annotation's address leads back to it" {
+  track = ann()
+  for tier in Tier.all {
+    for index in 0..track.on(tier).size {
+      place = Place { tier, index }
+      expect Address.read("{address_of(track, place)}") is some(read)
+        and read.find_in(track) == place
+    }
+  }
+}
