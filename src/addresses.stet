@@ -38,7 +38,13 @@ fn read_step(name: Str, above: Tier?) -> Step? {
   Step { tier, number }
 }
 
-// Returns none if there's no such annotation, or the address is just a speaker's.
+pub data NotFound { address: Address }
+
+pub NotFound is Shown {
+  fn text(self) -> Text { "there's no annotation {@address}" }
+}
+
+// Returns none if the address is just a speaker's.
 pub fn Address.find_in(self, track: Track) -> Place? {
   var found: Place? = none
   for step in @steps {
@@ -48,7 +54,7 @@ pub fn Address.find_in(self, track: Track) -> Place? {
       track.between(step.tier, 0, track.boundaries.size)
     }
 
-    found = try choices.get(step.number - 1)
+    found = choices.get(step.number - 1) else fail NotFound { address: self }
   }
 
   found

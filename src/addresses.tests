@@ -13,8 +13,10 @@ test "numbers count from the start of the parent" {
 }
 
 test "an address can't reach into the next parent" {
-  expect label_at(each("ANN", "ANN:3", "ANN:1.3", "ANN:1.1.1", "ANN:2.t")) is none
+  expect label_at(each("ANN:3", "ANN:1.3", "ANN:1.1.1", "ANN:2.t")) fails NotFound { .. }
 }
+
+test "a speaker's address names no annotation" { expect label_at("ANN") is none }
 
 test "a malformed address isn't read" {
   text = each("", ":1", "A:", "A:0", "A:-1", "A:1.", "A:t", "A:1.1.t", "A:1.t.1", "A:1.1.1.1")

@@ -13,7 +13,7 @@ pub fn Interview.new() -> Interview { Interview {} }
 
 // ## Speakers
 
-pub type SpeakerError = bad_code(Text) | taken(Text)
+pub type SpeakerError = bad_code(Text) | taken(Text) | unknown(Text)
 
 pub SpeakerError is Shown {
   fn text(self) -> Text {
@@ -21,6 +21,7 @@ pub SpeakerError is Shown {
       :bad_code(code) =>
         "\"{code}\" can't be a speaker's code, which has only letters, digits, _ and -"
       :taken(code) => "there's already a speaker {code}"
+      :unknown(code) => "there's no speaker {code}"
     }
   }
 }
@@ -34,6 +35,10 @@ fn check_code(earlier: [Track], code: Str) {
 pub fn Interview.add_speaker(edit self, code: Str) {
   check_code(@tracks, code)
   @tracks.push(Track { speaker: code })
+}
+
+pub fn Interview.find_speaker(self, code: Str) -> Size {
+  @tracks.find_where(track => track.speaker == code) else fail SpeakerError.unknown(code)
 }
 
 // ## Files

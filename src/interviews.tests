@@ -1,14 +1,7 @@
-import ./samples { ann }
+import ./samples { ann, file_of, wrapped }
 
 fn sample_file() -> List<u8> {
   Interview { tracks: [ann(), Track { speaker: "BO" }] }.encode()
-}
-
-// Gives any bytes a good header and checksum, as a faulty program might.
-fn wrapped(body: [u8]) -> List<u8> {
-  var file = concat(["TIER\u{1}", body])
-  file.put_be32(crc.crc32(0, file))
-  file
 }
 
 test "an interview reads back" {
@@ -36,12 +29,10 @@ test "another format or version is told apart from damage" {
 test "a good checksum doesn't excuse bad tiers or codes" {
   var stray = ann()
   stray.on(:word)[2].start = 4
-  expect decode(wrapped(wire.encode([stray]))) fails Unreadable.damaged(
+  expect decode(file_of([stray])) fails Unreadable.damaged(
     "in ANN's tiers, a word isn't inside an utterance"
   )
-  expect decode(wrapped(wire.encode([ann(), ann()]))) fails Unreadable.damaged(
-    "there's already a speaker ANN"
-  )
+  expect decode(file_of([ann(), ann()])) fails Unreadable.damaged("there's already a speaker ANN")
 }
 
 test "whatever a byte is changed to under a good checksum, nothing panics" (at: u8, byte: u8) {

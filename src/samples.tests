@@ -1,5 +1,7 @@
 // Tracks for the tests to start from.
+import crc
 import ./tracks { Annotation, Track }
+import ./wire
 
 pub fn span(start: Size, end: Size, label: Str) -> Annotation { Annotation { start, end, label } }
 
@@ -17,3 +19,12 @@ pub fn ann() -> Track {
     ],
   }
 }
+
+// Gives any bytes a good header and checksum, as another program might.
+pub fn wrapped(body: [u8]) -> List<u8> {
+  var file = concat(["TIER\u{1}", body])
+  file.put_be32(crc.crc32(0, file))
+  file
+}
+
+pub fn file_of(all_tracks: [Track]) -> List<u8> { wrapped(wire.encode(all_tracks)) }
