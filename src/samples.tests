@@ -1,6 +1,8 @@
 // Tracks for the tests to start from.
 import crc
-import ./tracks { Annotation, Track }
+import ./addresses { Address }
+import ./layers
+import ./tracks { Annotation, Place, Tier, Track }
 import ./wire
 
 pub fn span(start: Size, end: Size, label: Str) -> Annotation { Annotation { start, end, label } }
@@ -28,3 +30,27 @@ pub fn wrapped(body: [u8]) -> List<u8> {
 }
 
 pub fn file_of(all_tracks: [Track]) -> List<u8> { wrapped(wire.encode(all_tracks)) }
+
+// Returns the place at an address such as "1.2".
+pub fn place(track: Track, path: Str) -> Place {
+  address = Address.read("{track.speaker}:{path}") else panic("a test's address is well formed")
+  address.find_in(track) else panic("it has steps")
+}
+
+// Draws a tier in one line, as in `1000 the ?, ? cat 2000`, once the track is seen to be valid.
+pub fn sketch(track: Track, tier: Tier) -> Text {
+  expect layers.flaw(track) is none
+  track.on(tier)
+    .map(each => "{time_at(track, each.start)} {each.label} {time_at(track, each.end)}")
+    .join(", ")
+}
+
+fn time_at(track: Track, boundary: Size) -> Text {
+  if track.boundaries[boundary] is some(time) { "{time}" } else { "?" }
+}
+
+// Returns the message that an edit is refused with.
+pub fn refusal<E: Shown>(attempt: fn() -> Track fails E) -> Text {
+  _ = attempt() catch e { return "{e}" }
+  "not refused"
+}

@@ -1,0 +1,60 @@
+// Edits that make new annotations.
+import ./boundaries
+import ./refusals { Refusal, name }
+import ./times { Millis }
+import ./tracks { Annotation, Place, Tier, Track }
+
+fn parts_tier(parent: Place) -> Tier { parent.tier.parts() else fail Refusal.no_parts(parent.tier) }
+
+// Adds an annotation with measured times inside `parent`, or an utterance if there's no parent.
+pub fn add(track: Track, parent: Place?, start: Millis, end: Millis, label: Str) -> Track {
+  if end <= start { fail Refusal.ends_too_soon }
+
+  tier = if parent is some(place) { parts_tier(place) } else { Tier.utterance }
+  slot = free_slot(track, parent, tier, start)
+  index = track.on(tier).partition_point(each => each.end < slot)
+
+  var edited = copy track
+  boundaries.insert(edit edited, slot, start)
+  boundaries.insert(edit edited, slot + 1, end)
+  edited.on(tier).insert(index, Annotation { start: slot, end: slot + 1, label })
+  if boundaries.settle(edit edited) is some(clash) {
+    is_at_start = clash.second <= edited.on(tier)[index].start
+    fail obstacle(track, parent, tier, if is_at_start { index - 1 } else { index })
+  }
+
+  edited
+}
+
+// Returns the one slot inside `parent` that `time` could be in and that's empty on `tier`.
+fn free_slot(track: Track, parent: Place?, tier: Tier, time: Millis) -> Size {
+  var (first, last) = boundaries.slots_for(track, time)
+  if parent is some(place) {
+    first = max(first, track.at(place).start + 1)
+    last = min(last, track.at(place).end)
+    if first > last { fail Refusal.leaves_parent(name(track, place)) }
+  }
+
+  var free: Size? = none, sibling: Place? = none
+  for slot in first..=last {
+    if boundaries.covering(track, tier, slot) is some(place) {
+      sibling = place
+    } else if free is some(earlier) {
+      fail refusals.order_unknown(track, time, earlier)
+    } else {
+      free = slot
+    }
+  }
+
+  free else fail Refusal.overlaps(name(track, sibling else panic("a slot is free or covered")))
+}
+
+// A new annotation ran into its neighbor at `index`, unless it reached its parent's edge first.
+fn obstacle(track: Track, parent: Place?, tier: Tier, index: Int) -> Refusal {
+  if parent is some(place) {
+    is_sibling = track.on(tier).get(index) is some(other) and track.at(place).contains(other)
+    if not is_sibling { return :leaves_parent(name(track, place)) }
+  }
+
+  :overlaps(name(track, Place { tier, index }))
+}

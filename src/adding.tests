@@ -1,0 +1,57 @@
+import ./samples { ann, place, refusal, sketch, span }
+
+fn add_in(track: Track, parent: Str, start: Millis, end: Millis) -> Track {
+  add(track, if parent.is_empty() { none } else { place(track, parent) }, start, end, "new")
+}
+
+test "an utterance goes before, between or after the others" {
+  track = add_in(add_in(add_in(ann(), "", 0, 500), "", 2100, 2900), "", 5000, 6000)
+  expect sketch(track, :utterance)
+    == "0 new 500, 1000 the cat 2000, 2100 new 2900, 3000 sat down 4000, 5000 new 6000"
+  expect sketch(track, :sound) == sketch(ann(), :sound)
+}
+
+test "annotations that touch share a boundary" {
+  track = add_in(ann(), "2", 3400, 3500)
+  expect sketch(track, :word).ends_with("3000 sat 3400, 3400 new 3500, 3500 down 3900")
+  expect track.boundaries == ann().boundaries
+}
+
+test "a measured sound can go in a word whose end isn't measured" {
+  expect sketch(add_in(ann(), "1.1", 1000, 1500), :sound).starts_with("1000 new 1500, ? k 1600")
+}
+
+test "an overlap is refused, even by a millisecond" {
+  expect refusal(() => add_in(ann(), "", 1999, 2500)) == `it would overlap ANN:1 "the cat"`
+  expect refusal(() => add_in(ann(), "", 2000, each(3001, 9000)))
+    == `it would overlap ANN:2 "sat down"`
+}
+
+test "a child can't reach outside its parent" {
+  (start, end) = each((2500, 3000), (3900, 4001), (4000, 4100))
+  expect refusal(() => add_in(ann(), "2", u32(start), u32(end)))
+    == `it wouldn't be inside ANN:2 "sat down"`
+}
+
+test "room is left for an annotation whose times aren't measured" {
+  expect refusal(() => add_in(ann(), "1.1", 1100, 1600)) == `it wouldn't be inside ANN:1.1 "the"`
+
+  track = Track { speaker: "A", boundaries: [1000, none], tiers: [[span(0, 1, "um")], [], [], []] }
+  expect refusal(() => add_in(track, "", 1000, 2000)) == `it would overlap A:1 "um"`
+}
+
+test "an estimate doesn't choose between two pauses" {
+  track = Track {
+    speaker: "A",
+    boundaries: [0, none, none, 9000],
+    tiers: [[span(0, 3, "")], [span(1, 2, "um")], [], []],
+  }
+
+  expect refusal(() => add_in(track, "1", 1, 2))
+    == `it isn't known whether 0.001 is before or after the unmeasured start of A:1.1 "um"`
+}
+
+test "an empty span, or one inside a sound, is refused" {
+  expect add_in(ann(), "", 5000, each(5000, 4999)) fails Refusal.ends_too_soon
+  expect add_in(ann(), "1.2.3", 1900, 1950) fails Refusal.no_parts(:sound)
+}

@@ -1,0 +1,71 @@
+// Changes to the boundary table. Each one renumbers the annotations on every tier to match.
+//
+// A *slot* is where a new boundary could go: slot 3 is between boundaries 2 and 3.
+import ./times { Millis }
+import ./tracks { Place, Tier, Track }
+
+fn renumber(edit track: Track, new_position: fn(Size) -> Size) {
+  for edit tier in track.tiers {
+    for edit each in tier {
+      each.start = new_position(each.start)
+      each.end = new_position(each.end)
+    }
+  }
+}
+
+pub fn insert(edit track: Track, slot: Size, time: Millis?) {
+  renumber(edit track, at => if at < slot { at } else { at + 1 })
+  track.boundaries.insert(slot, time)
+}
+
+// Makes `first` stand for all the boundaries up to `last`.
+fn merge(edit track: Track, first: Size, last: Size) {
+  renumber(edit track, at => if at <= last { min(at, first) } else { at - (last - first) })
+  track.boundaries.remove_range(first + 1, last + 1)
+}
+
+// Two measured boundaries, where the one that comes first doesn't have the earlier time.
+pub data Clash { first: Size, second: Size }
+
+fn find_clash(table: [Millis?]) -> Clash? {
+  var previous: (Size, Millis)? = none
+  for at, boundary in table {
+    time = boundary else continue
+    if previous is some((first, first_time)) and first_time >= time {
+      return Clash { first, second: at }
+    }
+
+    previous = (at, time)
+  }
+
+  none
+}
+
+// Follows a change of times. Boundaries that now have the same time become one, so annotations that
+// touch share a boundary. Returns a clash if times have crossed, or an annotation has no room left.
+pub fn settle(edit track: Track) -> Clash? {
+  loop {
+    clash = try find_clash(track.boundaries)
+    is_tie = track.boundaries[clash.first] == track.boundaries[clash.second]
+    has_annotation = track.tiers.any(tier => {
+      tier.any(each => clash.first <= each.start and each.end <= clash.second)
+    })
+
+    if has_annotation or not is_tie { return clash }
+    merge(edit track, clash.first, clash.second)
+  }
+}
+
+// Returns the first and last slots that `time` could fall in, going by measured times alone. They
+// differ if there are unmeasured boundaries around it. An estimate never decides between them.
+pub fn slots_for(track: Track, time: Millis) -> (Size, Size) {
+  before = track.boundaries.find_last_where(each => each is some(measured) and measured <= time)
+  after = track.boundaries.find_where(each => each is some(measured) and measured > time)
+  (before.map(at => at + 1) else 0, after else track.boundaries.size)
+}
+
+// Returns the annotation on `tier` that runs across `slot`.
+pub fn covering(track: Track, tier: Tier, slot: Size) -> Place? {
+  index = track.on(tier).partition_point(each => each.end < slot)
+  if (try track.on(tier).get(index)).start < slot { Place { tier, index } } else { none }
+}

@@ -1,0 +1,51 @@
+// The reasons for refusing an edit, and how they're worded.
+import ./addresses { Address, address_of }
+import ./times { Millis, seconds }
+import ./tracks { Place, Tier, Track }
+
+// An annotation as it was before the edit.
+pub data Named { address: Address, label: Text }
+
+pub fn name(track: Track, place: Place) -> Named {
+  Named { address: address_of(track, place), label: track.at(place).label }
+}
+
+pub Named is Shown {
+  fn text(self) -> Text {
+    if @label.is_empty() { "{@address} (no label)" } else { "{@address} \"{@label}\"" }
+  }
+}
+
+pub type Refusal =
+  | no_parts(Tier)
+  | ends_too_soon
+  | overlaps(Named)
+  | leaves_parent(Named)
+  | order_unknown(time: Millis, edge_name: Text, Named)
+
+pub Refusal is Shown {
+  fn text(self) -> Text {
+    match self {
+      :no_parts(tier) => "nothing goes inside a {tier.name}"
+      :ends_too_soon => "an annotation has to end after it starts"
+      :overlaps(other) => "it would overlap {other}"
+      :leaves_parent(parent) => "it wouldn't be inside {parent}"
+      :order_unknown(time, edge_name, owner) => {
+        "it isn't known whether {seconds(time)} is before or after the unmeasured {edge_name} of {owner}"
+      }
+    }
+  }
+}
+
+// For a time that could be on either side of an unmeasured boundary.
+pub fn order_unknown(track: Track, time: Millis, boundary: Size) -> Refusal {
+  for tier in Tier.all {
+    for index, each in track.on(tier) {
+      if each.start != boundary and each.end != boundary { continue }
+      edge_name = if each.start == boundary { "start" } else { "end" }
+      return :order_unknown(time, edge_name, name(track, Place { tier, index }))
+    }
+  }
+
+  panic("every boundary belongs to an annotation")
+}
