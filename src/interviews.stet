@@ -2,7 +2,9 @@
 import crc
 import cursor
 import unicode
-import ./layers { Flaw, is_valid }
+import ./addresses { Address }
+import ./edits { Edit }
+import ./layers { is_valid }
 import ./tracks { Track }
 import ./wire
 
@@ -37,8 +39,21 @@ pub fn Interview.add_speaker(edit self, code: Str) {
   @tracks.push(Track { speaker: code })
 }
 
-pub fn Interview.find_speaker(self, code: Str) -> Size {
+fn Interview.find_speaker(self, code: Str) -> Size {
   @tracks.find_where(track => track.speaker == code) else fail SpeakerError.unknown(code)
+}
+
+pub fn Interview.track_of(self, code: Str) -> read Track { @tracks[@find_speaker(code)] }
+
+// ## Edits
+
+pub fn Interview.apply(edit self, address: Address, change: Edit) {
+  claim if fails { identical(self, old self) }
+
+  at = @find_speaker(address.speaker)
+  edited = edits.apply(@tracks[at], address.find_in(@tracks[at]), change)
+  if layers.flaw(edited) is some(flaw) { panic("after this edit, {flaw.message}") }
+  @tracks[at] = edited
 }
 
 // ## Files

@@ -2,7 +2,7 @@
 import ./addresses { address_of }
 import ./labels
 import ./times { Reading }
-import ./tracks { Place, Track }
+import ./tracks { Place, Tier, Track }
 
 // Returns `top` and all that depends on it, with each parent before its children.
 fn family(track: Track, top: Place) -> List<Place> {
@@ -32,4 +32,29 @@ pub fn outline(track: Track, top: Place?) -> Text {
   var text = if top is none { "{track.speaker}\tspeaker\n" } else { "" }
   for place in places { text.add(line(track, readings, place)) }
   text
+}
+
+// Lists the annotations of `after`, from the first one that an edit changed to the last.
+pub fn changes(before: Track, after: Track) -> Text {
+  old_readings = times.readings(before.boundaries)
+  new_readings = times.readings(after.boundaries)
+  old_rows = everything(before).map(place => row(before, old_readings, place))
+  places = everything(after)
+  new_rows = places.map(place => row(after, new_readings, place))
+
+  most = min(old_rows.size, new_rows.size)
+  var leading = 0, trailing = 0
+  while leading < most and old_rows[leading] == new_rows[leading] { leading += 1 }
+  while leading + trailing < most
+      and old_rows[old_rows.size - 1 - trailing] == new_rows[new_rows.size - 1 - trailing] {
+    trailing += 1
+  }
+
+  places[leading..places.size - trailing].map(place => line(after, new_readings, place)).join("")
+}
+
+// What a line shows apart from the address, which shifts when an earlier annotation comes or goes.
+fn row(track: Track, readings: [Reading], place: Place) -> (Tier, Reading, Reading, Str) {
+  each = track.at(place)
+  (place.tier, readings[each.start], readings[each.end], each.label)
 }

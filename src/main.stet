@@ -4,9 +4,12 @@
 import cli
 import io
 import ./addresses { Address }
+import ./arguments { Label, Measured }
+import ./edits { Edit }
 import ./interviews { Interview }
 import ./labels
 import ./listing
+import ./refusals
 import ./storage
 
 // Edits the annotations of an interview, and keeps every tier valid.
@@ -19,9 +22,10 @@ data Options { file: cli.File, command: Command }
 Options is cli.Cli { file as "FILE", command as "COMMAND" }
 
 type Command =
-  | new(codes: List<Text>)       // start a file, with these speakers
-  | speaker(code: Text, Saving)  // add a speaker
-  | show(address: Address?)      // list the annotations, or those at an address
+  | new(codes: List<Text>)                      // start a file, with these speakers
+  | speaker(code: Text, Saving)                 // add a speaker
+  | show(address: Address?)                     // list the annotations, or those at an address
+  | add(parent: Address, label: Label, Adding)  // add a timed utterance, word or sound
 
 data Saving {
   out: cli.File?,  // write this new file, and leave FILE as it is
@@ -29,10 +33,29 @@ data Saving {
 
 Saving is cli.Cli { out as "-o --out NEW_FILE" }
 
+data Adding {
+  start: Measured,
+  end: Measured,
+  out: cli.File?,  // write this new file, and leave FILE as it is
+}
+
+Adding is cli.Cli {
+  start as "--start TIME", end as "--end TIME", out as "-o --out NEW_FILE"
+}
+
 fn show(interview: Interview, address: Address?) -> Text {
   wanted = address else return interview.tracks.map(track => listing.outline(track, none)).join("")
-  track = interview.tracks[interview.find_speaker(wanted.speaker)]
+  track = interview.track_of(wanted.speaker)
   listing.outline(track, wanted.find_in(track))
+}
+
+// Makes an edit and saves it. Returns the lines of the annotations that it changed.
+fn revise(path: Path, out: cli.File?, address: Address, change: Edit) -> Text {
+  storage.revise(path, out?.path(), (edit interview) => {
+    before = copy interview.track_of(address.speaker)
+    interview.apply(address, change)
+    listing.changes(before, interview.track_of(address.speaker))
+  })
 }
 
 // Returns what to print.
@@ -45,10 +68,15 @@ fn run(path: Path, command: Command) -> Text {
       ""
     }
     :speaker(code, saving) => {
-      storage.revise(path, saving.out?.path(), (edit interview) => interview.add_speaker(code))
-      ""
+      storage.revise(path, saving.out?.path(), (edit interview) => {
+        interview.add_speaker(code)
+        listing.outline(interview.track_of(code), none)
+      })
     }
     :show(address) => show(storage.load(path), address)
+    :add(parent, label, given) => {
+      revise(path, given.out, parent, :add(given.start.millis, given.end.millis, label))
+    }
   }
 }
 
@@ -66,6 +94,7 @@ fn main() -> u8 {
     return match e {
       interviews.SpeakerError(why) => report(refused, "{why}")
       addresses.NotFound(why) => report(refused, "{why}")
+      refusals.Refusal(why) => report(refused, "refused: {why}")
       interviews.Unreadable(why) => report(file_failed, "{options.file.text()}: {why}")
       io.Error(why) => report(file_failed, why.unquoted())
     }

@@ -28,7 +28,7 @@ fn stops(arguments: Str, exit_code: u8, message: Str) {
 test "a new file has its speakers, and can be given more" with scenarios {
   with_talk(() => {
     prints("fresh new ANN INT", [])
-    prints("fresh speaker BO", [])
+    prints("fresh speaker BO", ["BO|speaker"])
     prints("fresh show", ["ANN|speaker", "INT|speaker", "BO|speaker"])
     stops("talk speaker BO", 1, "there's already a speaker BO")
   })
@@ -46,7 +46,7 @@ test "show takes a speaker or an annotation" with scenarios {
 
 test "--out leaves the original, and no file is ever overwritten" with scenarios {
   with_talk(() => {
-    prints("talk speaker CY -o second", [])
+    prints("talk speaker CY -o second", ["CY|speaker"])
     prints("second show CY", ["CY|speaker"])
     stops("talk show CY", 1, "there's no speaker CY")
     stops(each("talk new", "second speaker DI -o talk"), 3, "talk: it already exists")
@@ -59,5 +59,22 @@ test "a file that's missing or isn't a tier file is refused" with scenarios {
     stops("nothing {command}", 3, "nothing: no such file or folder")
     write_file("talk", "<?xml")
     stops("talk {command}", 3, "talk: it isn't a tier file")
+  })
+}
+
+test "add prints and saves the new annotation, and speakers can talk at once" with scenarios {
+  with_talk(() => {
+    prints("talk add BO 'oh no' --start 1.5 --end 3.25", ["BO:1|utterance|1.500|3.250|oh no"])
+    prints("talk add BO:1 oh --start 1.5 --end 2", ["BO:1.1|word|1.500|2.000|oh"])
+    prints("talk add ANN um --start 0 --end 1", ["ANN:1|utterance|0.000|1.000|um"])
+    prints("talk show BO:1.1", ["BO:1.1|word|1.500|2.000|oh"])
+    stops("talk add BO so --start 3 --end 4", 1, `refused: it would overlap BO:1 "oh no"`)
+  })
+}
+
+test "an estimate that's copied from a listing isn't taken as a time" with scenarios {
+  with_talk(() => {
+    outcome = run_command("talk add BO so --start '~1.300' --end 4")
+    expect outcome.exit_code == 2 and outcome.stderr.contains("~ marks an estimate")
   })
 }

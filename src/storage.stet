@@ -8,16 +8,20 @@ pub fn load(path: Path) -> Interview { interviews.decode(io.read(path)) }
 pub fn create(path: Path, interview: Interview) { io.save_new(path, interview.encode()) }
 
 // Saves the revised interview as the new file `out`, or else in place, while other runs wait.
-pub fn revise<E>(path: Path, out: Path?, change: pure fn(edit Interview) fails E uses nothing) {
+// Returns what `change` had to say, once it's saved.
+pub fn revise<E>(path: Path, out: Path?, change: pure fn(edit Interview) -> Text fails E) -> Text {
+  var report = ""
   if out is some(new_path) {
     var interview = load(path)
-    change(edit interview)
-    return create(new_path, interview)
+    report = change(edit interview)
+    create(new_path, interview)
+  } else {
+    io.update(path, file => {
+      var interview = interviews.decode(file else fail io.error(path, :missing))
+      report = change(edit interview)
+      interview.encode()
+    })
   }
 
-  io.update(path, file => {
-    var interview = interviews.decode(file else fail io.error(path, :missing))
-    change(edit interview)
-    interview.encode()
-  })
+  report
 }

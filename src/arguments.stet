@@ -1,0 +1,26 @@
+// The times and labels that a command line can give.
+import system
+import ./labels
+import ./times { Millis, seconds }
+
+type Seconds = Decimal(3)
+
+// A time that the user has measured. An estimate is shown with a ~, so it isn't read as one.
+pub data Measured { millis: Millis }
+
+pub Measured is Shown, FromText {
+  misfit = "must be a measured time in seconds, such as 1.25, from 0 to 4294967.295 and with at most three decimals (~ marks an estimate, which isn't one)"
+
+  fn text(self) -> Text { seconds(@millis) }
+
+  fn read(text: Str) -> Measured? {
+    Measured { millis: try u32.of((try Seconds.read(text)).units) }
+  }
+}
+
+pub type Label = Text
+  where is_label(it), "must be UTF-8, with no tabs, line breaks or other control characters"
+
+fn is_label(text: Str) -> Bool {
+  labels.printable(text) == text and system.raw_name_bytes(text) == text.bytes
+}
