@@ -15,8 +15,7 @@ pub fn add(track: Track, parent: Place?, start: Millis, end: Millis, label: Str)
   index = track.on(tier).partition_point(each => each.end < slot)
 
   var edited = copy track
-  boundaries.insert(edit edited, slot, start)
-  boundaries.insert(edit edited, slot + 1, end)
+  boundaries.insert(edit edited, slot, [start, end])
   edited.on(tier).insert(index, Annotation { start: slot, end: slot + 1, label })
   if boundaries.settle(edit edited) is some(clash) {
     is_at_start = clash.second <= edited.on(tier)[index].start
@@ -57,4 +56,38 @@ fn obstacle(track: Track, parent: Place?, tier: Tier, index: Int) -> Refusal {
   }
 
   :overlaps(name(track, Place { tier, index }))
+}
+
+// Fills an empty parent with a part for each label. The boundaries between them have only an order.
+pub fn divide(track: Track, parent: Place, labels: [Text]) -> Track {
+  require not labels.is_empty()
+
+  tier = parts_tier(parent)
+  if track.inside(parent, tier).first() is some(part) { fail Refusal.overlaps(name(track, part)) }
+
+  start = track.at(parent).start
+  index = track.on(tier).partition_point(each => each.start < start)
+  parts = List.filled_by(labels.size, n => Annotation {
+    start: start + n,
+    end: start + n + 1,
+    label: labels[n],
+  })
+
+  var edited = copy track
+  boundaries.insert(edit edited, start + 1, List<Millis?>.filled(labels.size - 1, none))
+  edited.on(tier) = edited.on(tier)[..index] + parts + edited.on(tier)[index..]
+  edited
+}
+
+pub fn translate(track: Track, utterance: Place, label: Str) -> Track {
+  if utterance.tier != :utterance { fail Refusal.not_an_utterance }
+  if track.inside(utterance, :translation).first() is some(other) {
+    fail Refusal.translated(name(track, other))
+  }
+
+  parent = track.at(utterance)
+  index = track.on(:translation).partition_point(each => each.start < parent.start)
+  var edited = copy track
+  edited.on(:translation).insert(index, Annotation { ..parent, label })
+  edited
 }

@@ -55,3 +55,28 @@ test "an empty span, or one inside a sound, is refused" {
   expect add_in(ann(), "", 5000, each(5000, 4999)) fails Refusal.ends_too_soon
   expect add_in(ann(), "1.2.3", 1900, 1950) fails Refusal.no_parts(:sound)
 }
+
+test "parts share their parent's edges, and have only an order between them" {
+  track = divide(ann(), place(ann(), "2.1"), ["s", "æ", "t"])
+  expect sketch(track, :sound).ends_with("? t 2000, 3000 s ?, ? æ ?, ? t 3400")
+  expect sketch(track, :word) == sketch(ann(), :word)
+}
+
+test "one part needs no new boundary" {
+  track = divide(ann(), place(ann(), "1.1"), ["ə"])
+  expect sketch(track, :sound).starts_with("1000 ə ?, ? k 1600")
+  expect track.boundaries == ann().boundaries
+}
+
+test "a parent that has parts isn't divided again" {
+  expect refusal(() => divide(ann(), place(ann(), "1.2"), ["x"]))
+    == `it would overlap ANN:1.2.1 "k"`
+  expect divide(ann(), place(ann(), "1.t"), ["x"]) fails Refusal.no_parts(:translation)
+}
+
+test "an utterance takes one translation" {
+  track = translate(ann(), place(ann(), "2"), "s'assit")
+  expect sketch(track, :translation) == "1000 le chat 2000, 3000 s'assit 4000"
+  expect refusal(() => translate(ann(), place(ann(), "1"), "x")).contains(`ANN:1.t "le chat"`)
+  expect translate(ann(), place(ann(), "1.1"), "x") fails Refusal.not_an_utterance
+}

@@ -13,9 +13,9 @@ fn renumber(edit track: Track, new_position: fn(Size) -> Size) {
   }
 }
 
-pub fn insert(edit track: Track, slot: Size, time: Millis?) {
-  renumber(edit track, at => if at < slot { at } else { at + 1 })
-  track.boundaries.insert(slot, time)
+pub fn insert(edit track: Track, slot: Size, added: [Millis?]) {
+  renumber(edit track, at => if at < slot { at } else { at + added.size })
+  track.boundaries = track.boundaries[..slot] + added + track.boundaries[slot..]
 }
 
 // Makes `first` stand for all the boundaries up to `last`.

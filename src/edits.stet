@@ -1,13 +1,23 @@
 // The edits that can be made to a track.
 import ./adding
+import ./refusals { Refusal }
 import ./times { Millis }
 import ./tracks { Place, Track }
 
-pub type Edit = add(start: Millis, end: Millis, label: Text)
+pub type Edit =
+  | add(start: Millis, end: Millis, label: Text)
+  | divide(labels: Labels)
+  | translate(label: Text)
+
+type Labels = List<Text> where it.size > 0
 
 // Returns the track with `change` made at `target`, which is none for the speaker's own address.
 pub fn apply(track: Track, target: Place?, change: Edit) -> Track {
   match change {
     :add(start, end, label) => adding.add(track, target, start, end, label)
+    :divide(labels) => adding.divide(track, annotation(target), labels)
+    :translate(label) => adding.translate(track, annotation(target), label)
   }
 }
+
+fn annotation(target: Place?) -> Place { target else fail Refusal.not_an_annotation }

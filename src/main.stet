@@ -4,7 +4,7 @@
 import cli
 import io
 import ./addresses { Address }
-import ./arguments { Label, Measured }
+import ./arguments { Label, Labels, Measured }
 import ./edits { Edit }
 import ./interviews { Interview }
 import ./labels
@@ -26,6 +26,9 @@ type Command =
   | speaker(code: Text, Saving)                 // add a speaker
   | show(address: Address?)                     // list the annotations, or those at an address
   | add(parent: Address, label: Label, Adding)  // add a timed utterance, word or sound
+  // fill a parent with parts that have only an order
+  | divide(parent: Address, labels: Labels, Saving)
+  | translate(utterance: Address, text: Label, Saving)  // hang a translation from an utterance
 
 data Saving {
   out: cli.File?,  // write this new file, and leave FILE as it is
@@ -77,6 +80,9 @@ fn run(path: Path, command: Command) -> Text {
     :add(parent, label, given) => {
       revise(path, given.out, parent, :add(given.start.millis, given.end.millis, label))
     }
+    :divide(parent, parts, given) =>
+      revise(path, given.out, parent, :divide(parts.map(each => each)))
+    :translate(utterance, text, given) => revise(path, given.out, utterance, :translate(text))
   }
 }
 

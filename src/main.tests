@@ -78,3 +78,18 @@ test "an estimate that's copied from a listing isn't taken as a time" with scena
     expect outcome.exit_code == 2 and outcome.stderr.contains("~ marks an estimate")
   })
 }
+
+test "divide and translate" with scenarios {
+  with_talk(() => {
+    prints("talk divide ANN:2.2 d aʊ", [
+      "ANN:2.2.1|sound|3.500|~3.700|d", "ANN:2.2.2|sound|~3.700|3.900|aʊ",
+    ])
+    prints("talk translate ANN:2 assis", ["ANN:2.t|translation|3.000|4.000|assis"])
+    stops(
+      "talk divide BO x",
+      1,
+      "refused: this edit needs an annotation's address, such as ANN:3, and not just a speaker's",
+    )
+    expect run_command(each("talk divide ANN:2.1", "talk divide ANN:2.1 'a\tb'")).exit_code == 2
+  })
+}

@@ -22,6 +22,9 @@ pub type Refusal =
   | overlaps(Named)
   | leaves_parent(Named)
   | order_unknown(time: Millis, edge_name: Text, Named)
+  | not_an_annotation
+  | not_an_utterance
+  | translated(Named)
 
 pub Refusal is Shown {
   fn text(self) -> Text {
@@ -33,6 +36,11 @@ pub Refusal is Shown {
       :order_unknown(time, edge_name, owner) => {
         "it isn't known whether {seconds(time)} is before or after the unmeasured {edge_name} of {owner}"
       }
+      :not_an_annotation =>
+        "this edit needs an annotation's address, such as ANN:3, and not just a speaker's"
+      :not_an_utterance => "only an utterance can have a translation"
+      :translated(other) =>
+        "it would discard the translation {other}, which the label command can correct"
     }
   }
 }
