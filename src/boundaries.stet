@@ -24,6 +24,17 @@ fn merge(edit track: Track, first: Size, last: Size) {
   track.boundaries.remove_range(first + 1, last + 1)
 }
 
+pub fn drop_unused(edit track: Track) {
+  var kept = List<Millis?>(), new_positions = List<Size>()
+  for at, is_used in track.boundaries_in_use() {
+    new_positions.push(kept.size)
+    if is_used { kept.push(track.boundaries[at]) }
+  }
+
+  renumber(edit track, at => new_positions[at])
+  track.boundaries = kept
+}
+
 // Two measured boundaries, where the one that comes first doesn't have the earlier time.
 pub data Clash { first: Size, second: Size }
 

@@ -1,6 +1,7 @@
 // The edits that can be made to a track.
 import ./adding
 import ./refusals { Refusal }
+import ./removing
 import ./times { Millis }
 import ./tracks { Place, Track }
 
@@ -8,6 +9,8 @@ pub type Edit =
   | add(start: Millis, end: Millis, label: Text)
   | divide(labels: Labels)
   | translate(label: Text)
+  | relabel(label: Text, was: Text)
+  | remove
 
 type Labels = List<Text> where it.size > 0
 
@@ -17,6 +20,8 @@ pub fn apply(track: Track, target: Place?, change: Edit) -> Track {
     :add(start, end, label) => adding.add(track, target, start, end, label)
     :divide(labels) => adding.divide(track, annotation(target), labels)
     :translate(label) => adding.translate(track, annotation(target), label)
+    :relabel(label, was) => removing.relabel(track, annotation(target), label, was)
+    :remove => removing.remove(track, annotation(target))
   }
 }
 

@@ -29,6 +29,8 @@ type Command =
   // fill a parent with parts that have only an order
   | divide(parent: Address, labels: Labels, Saving)
   | translate(utterance: Address, text: Label, Saving)  // hang a translation from an utterance
+  | label(address: Address, text: Label, Labeling)  // give a label, or correct one
+  | remove(address: Address, Saving)  // remove an unlabeled annotation and its dependents
 
 data Saving {
   out: cli.File?,  // write this new file, and leave FILE as it is
@@ -45,6 +47,13 @@ data Adding {
 Adding is cli.Cli {
   start as "--start TIME", end as "--end TIME", out as "-o --out NEW_FILE"
 }
+
+data Labeling {
+  was: Text = "",  // the label to replace, spelled exactly
+  out: cli.File?,  // write this new file, and leave FILE as it is
+}
+
+Labeling is cli.Cli { was as "--was OLD_TEXT", out as "-o --out NEW_FILE" }
 
 fn show(interview: Interview, address: Address?) -> Text {
   wanted = address else return interview.tracks.map(track => listing.outline(track, none)).join("")
@@ -83,6 +92,8 @@ fn run(path: Path, command: Command) -> Text {
     :divide(parent, parts, given) =>
       revise(path, given.out, parent, :divide(parts.map(each => each)))
     :translate(utterance, text, given) => revise(path, given.out, utterance, :translate(text))
+    :label(address, text, given) => revise(path, given.out, address, :relabel(text, given.was))
+    :remove(address, given) => revise(path, given.out, address, :remove)
   }
 }
 

@@ -93,3 +93,19 @@ test "divide and translate" with scenarios {
     expect run_command(each("talk divide ANN:2.1", "talk divide ANN:2.1 'a\tb'")).exit_code == 2
   })
 }
+
+test "a labeled annotation can only be removed once its label is cleared" with scenarios {
+  with_talk(() => {
+    stops("talk remove ANN:2.2", 1, `refused: it would discard ANN:2.2 "down"`)
+    prints("talk label ANN:2.2 '' --was down", ["ANN:2.2|word|3.500|3.900|"])
+    prints("talk remove ANN:2.2", [])
+    stops("talk show ANN:2.2", 1, "there's no annotation ANN:2.2")
+  })
+}
+
+test "a label can start with a dash" with scenarios {
+  with_talk(() => {
+    prints("talk label ANN:2.2 --was down -- -ing", ["ANN:2.2|word|3.500|3.900|-ing"])
+    prints("talk label ANN:2.2 up --was=-ing", ["ANN:2.2|word|3.500|3.900|up"])
+  })
+}

@@ -25,6 +25,9 @@ pub type Refusal =
   | not_an_annotation
   | not_an_utterance
   | translated(Named)
+  | discards(List<Named>)
+  | replaces(Named)
+  | not_labeled(Named)
 
 pub Refusal is Shown {
   fn text(self) -> Text {
@@ -41,9 +44,15 @@ pub Refusal is Shown {
       :not_an_utterance => "only an utterance can have a translation"
       :translated(other) =>
         "it would discard the translation {other}, which the label command can correct"
+      :discards(lost) => "it would discard {listed(lost)}"
+      :replaces(target) =>
+        "it would discard the label of {target} (to correct a label, give the old one with --was)"
+      :not_labeled(target) => "--was doesn't match {target}"
     }
   }
 }
+
+fn listed(all: [Named]) -> Text { all.map(each => "{each}").join(", ") }
 
 // For a time that could be on either side of an unmeasured boundary.
 pub fn order_unknown(track: Track, time: Millis, boundary: Size) -> Refusal {

@@ -48,6 +48,14 @@ pub table Tier.parts(self) -> Tier? {
   :sound or :translation => none
 }
 
+// This tier, and those whose annotations have to follow its own.
+pub table Tier.with_dependents(self) -> List<Tier> {
+  :utterance   => [:utterance, :word, :sound, :translation]
+  :word        => [:word, :sound]
+  :sound       => [:sound]
+  :translation => [:translation]
+}
+
 // Where an annotation is kept in its track.
 pub data Place { tier: Tier, index: Size }
 

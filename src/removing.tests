@@ -1,0 +1,45 @@
+import ./samples { ann, place, refusal, sketch }
+
+fn cleared(take track: Track, paths: [Str]) -> Track {
+  for path in paths {
+    target = place(track, path)
+    track = relabel(track, target, "", track.at(target).label)
+  }
+
+  track
+}
+
+test "a label is replaced only when it's spelled out" {
+  word = place(ann(), "1.2")
+  expect relabel(ann(), word, "cap", "cat").at(word).label == "cap"
+  expect relabel(ann(), word, "cat", "") == ann()
+  expect refusal(() => relabel(ann(), word, each("cap", ""), each("", "Cat")))
+    == `it would discard the label of ANN:1.2 "cat" (to correct a label, give the old one with --was)`
+}
+
+test "an annotation with no label can be given one, unless another was expected" {
+  track = cleared(ann(), ["1.2"])
+  expect relabel(track, place(track, "1.2"), "cat", "") == ann()
+  expect relabel(track, place(track, "1.2"), "cat", "dog") fails Refusal.not_labeled(_)
+}
+
+test "a removal names the labels that depend on the annotation" {
+  track = cleared(ann(), ["1", "1.1", "1.2", "1.2.1", "1.2.3"])
+  expect refusal(() => remove(track, place(track, "1")))
+    == `it would discard ANN:1.2.2 "æ", ANN:1.t "le chat"`
+  expect refusal(() => remove(track, place(track, "2.1"))) == `it would discard ANN:2.1 "sat"`
+}
+
+test "a removal takes unlabeled dependents, and the boundaries that only they used" {
+  before = cleared(ann(), ["1.2", "1.2.1", "1.2.2", "1.2.3"])
+  track = remove(before, place(before, "1.2"))
+  expect sketch(track, :word) == "1000 the ?, 3000 sat 3400, 3500 down 3900"
+  expect sketch(track, :sound) == ""
+  expect track.boundaries == [1000, none, 2000, 3000, 3400, 3500, 3900, 4000]
+}
+
+test "removing a translation leaves its utterance" {
+  before = cleared(ann(), ["1.t"])
+  track = remove(before, place(before, "1.t"))
+  expect sketch(track, :translation) == "" and sketch(track, :word) == sketch(ann(), :word)
+}
