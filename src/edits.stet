@@ -2,6 +2,7 @@
 import ./adding
 import ./refusals { Refusal }
 import ./removing
+import ./splitting { Cut }
 import ./times { Millis }
 import ./tracks { Place, Track }
 
@@ -11,6 +12,7 @@ pub type Edit =
   | translate(label: Text)
   | relabel(label: Text, was: Text)
   | remove
+  | split(Cut, tail: Text)
 
 type Labels = List<Text> where it.size > 0
 
@@ -22,6 +24,7 @@ pub fn apply(track: Track, target: Place?, change: Edit) -> Track {
     :translate(label) => adding.translate(track, annotation(target), label)
     :relabel(label, was) => removing.relabel(track, annotation(target), label, was)
     :remove => removing.remove(track, annotation(target))
+    :split(cut, tail) => splitting.split(track, annotation(target), cut, tail)
   }
 }
 

@@ -8,10 +8,7 @@ import ./tracks { Place, Tier, Track }
 fn family(track: Track, top: Place) -> List<Place> {
   var places: List<Place> = [top]
   if top.tier == :utterance { places.append(track.inside(top, :translation)) }
-  if top.tier.parts() is some(tier) {
-    for part in track.inside(top, tier) { places.append(family(track, part)) }
-  }
-
+  for part in track.parts_of(top) { places.append(family(track, part)) }
   places
 }
 

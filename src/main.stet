@@ -10,6 +10,7 @@ import ./interviews { Interview }
 import ./labels
 import ./listing
 import ./refusals
+import ./splitting { Cut }
 import ./storage
 
 // Edits the annotations of an interview, and keeps every tier valid.
@@ -31,6 +32,7 @@ type Command =
   | translate(utterance: Address, text: Label, Saving)  // hang a translation from an utterance
   | label(address: Address, text: Label, Labeling)  // give a label, or correct one
   | remove(address: Address, Saving)  // remove an unlabeled annotation and its dependents
+  | split(address: Address, Splitting)  // split an annotation in two
 
 data Saving {
   out: cli.File?,  // write this new file, and leave FILE as it is
@@ -54,6 +56,22 @@ data Labeling {
 }
 
 Labeling is cli.Cli { was as "--was OLD_TEXT", out as "-o --out NEW_FILE" }
+
+data Splitting {
+  at: Measured?,  // split at this time. With neither --at nor --before, the split has only an order
+  before: Int?,  // split where the annotation's Nth word or sound starts
+  tail: Text = "",  // the end of the label, which goes to the second half
+  out: cli.File?,  // write this new file, and leave FILE as it is
+} where at is none or before is none, "give --at or --before, but not both"
+
+Splitting is cli.Cli {
+  at as "--at TIME", before as "--before N", out as "-o --out NEW_FILE"
+}
+
+fn Splitting.cut(self) -> Cut {
+  if @at is some(time) { return :at(time.millis) }
+  if @before is some(number) { :before_part(number) } else { :unmeasured }
+}
 
 fn show(interview: Interview, address: Address?) -> Text {
   wanted = address else return interview.tracks.map(track => listing.outline(track, none)).join("")
@@ -94,6 +112,7 @@ fn run(path: Path, command: Command) -> Text {
     :translate(utterance, text, given) => revise(path, given.out, utterance, :translate(text))
     :label(address, text, given) => revise(path, given.out, address, :relabel(text, given.was))
     :remove(address, given) => revise(path, given.out, address, :remove)
+    :split(address, given) => revise(path, given.out, address, :split(given.cut(), given.tail))
   }
 }
 

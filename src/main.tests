@@ -109,3 +109,26 @@ test "a label can start with a dash" with scenarios {
     prints("talk label ANN:2.2 up --was=-ing", ["ANN:2.2|word|3.500|3.900|up"])
   })
 }
+
+test "split takes a time, a part or neither" with scenarios {
+  with_talk(() => {
+    prints("talk split ANN:2.1 --tail t", [
+      "ANN:2.1|word|3.000|~3.200|sa", "ANN:2.2|word|~3.200|3.400|t",
+    ])
+    prints("talk split ANN:2.3 --at 3.6", [
+      "ANN:2.3|word|3.500|3.600|down", "ANN:2.4|word|3.600|3.900|",
+    ])
+    stops(
+      "talk split ANN:1 --at 1.3",
+      1,
+      `refused: it isn't known whether 1.300 is before or after the unmeasured end of ANN:1.1 "the"`,
+    )
+    prints("talk split ANN:1 --before 2 --tail cat", [
+      "ANN:1|utterance|1.000|~1.300|the",
+      "ANN:1.t|translation|1.000|~1.300|le chat",
+      "ANN:1.1|word|1.000|~1.300|the",
+      "ANN:2|utterance|~1.300|2.000|cat",
+    ])
+    expect run_command("talk split ANN:3 --at 3.45 --before 2").exit_code == 2
+  })
+}

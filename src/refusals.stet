@@ -28,6 +28,12 @@ pub type Refusal =
   | discards(List<Named>)
   | replaces(Named)
   | not_labeled(Named)
+  | follows_utterance
+  | not_the_tail(Named)
+  | cut_outside(Named)
+  | cut_unplaced(Named)
+  | cuts_through(Named)
+  | no_such_part(Int, Named)
 
 pub Refusal is Shown {
   fn text(self) -> Text {
@@ -48,6 +54,12 @@ pub Refusal is Shown {
       :replaces(target) =>
         "it would discard the label of {target} (to correct a label, give the old one with --was)"
       :not_labeled(target) => "--was doesn't match {target}"
+      :follows_utterance => "a translation follows its utterance, so edit that instead"
+      :not_the_tail(target) => "--tail isn't the end of the label of {target}"
+      :cut_outside(target) => "the split wouldn't be between the start and the end of {target}"
+      :cut_unplaced(target) => "{target} has parts, so say where to split it, with --before or --at"
+      :cuts_through(child) => "it would cut through {child}, so split that first"
+      :no_such_part(number, target) => "{target} has no part {number}"
     }
   }
 }

@@ -72,6 +72,10 @@ pub fn Track.inside(self, parent: Place, tier: Tier) -> List<Place> {
   @between(tier, @at(parent).start, @at(parent).end)
 }
 
+pub fn Track.parts_of(self, parent: Place) -> List<Place> {
+  @inside(parent, parent.tier.parts() else return [])
+}
+
 pub fn Track.parent_of(self, child: Place) -> Place? {
   tier = try child.tier.parent()
   Place { tier, index: @on(tier).partition_point(each => each.end < @at(child).end) }
