@@ -1,5 +1,6 @@
 // The edits that can be made to a track.
 import ./adding
+import ./joining
 import ./refusals { Refusal }
 import ./removing
 import ./splitting { Cut }
@@ -13,6 +14,7 @@ pub type Edit =
   | relabel(label: Text, was: Text)
   | remove
   | split(Cut, tail: Text)
+  | join
 
 type Labels = List<Text> where it.size > 0
 
@@ -25,6 +27,7 @@ pub fn apply(track: Track, target: Place?, change: Edit) -> Track {
     :relabel(label, was) => removing.relabel(track, annotation(target), label, was)
     :remove => removing.remove(track, annotation(target))
     :split(cut, tail) => splitting.split(track, annotation(target), cut, tail)
+    :join => joining.join(track, annotation(target))
   }
 }
 

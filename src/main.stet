@@ -33,6 +33,7 @@ type Command =
   | label(address: Address, text: Label, Labeling)  // give a label, or correct one
   | remove(address: Address, Saving)  // remove an unlabeled annotation and its dependents
   | split(address: Address, Splitting)  // split an annotation in two
+  | join(address: Address, Saving)  // join an annotation to the next one
 
 data Saving {
   out: cli.File?,  // write this new file, and leave FILE as it is
@@ -113,6 +114,7 @@ fn run(path: Path, command: Command) -> Text {
     :label(address, text, given) => revise(path, given.out, address, :relabel(text, given.was))
     :remove(address, given) => revise(path, given.out, address, :remove)
     :split(address, given) => revise(path, given.out, address, :split(given.cut(), given.tail))
+    :join(address, given) => revise(path, given.out, address, :join)
   }
 }
 

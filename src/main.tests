@@ -132,3 +132,13 @@ test "split takes a time, a part or neither" with scenarios {
     expect run_command("talk split ANN:3 --at 3.45 --before 2").exit_code == 2
   })
 }
+
+test "join undoes a split" with scenarios {
+  with_talk(() => {
+    before = read_file_bytes("talk")
+    expect run_command("talk split ANN:1 --before 2 --tail cat").exit_code == 0
+    expect run_command("talk join ANN:1").exit_code == 0
+    expect read_file_bytes("talk") == before
+    prints("talk join ANN:1.2.2", ["ANN:1.2.2|sound|1.600|2.000|æt"])
+  })
+}

@@ -34,6 +34,7 @@ pub type Refusal =
   | cut_unplaced(Named)
   | cuts_through(Named)
   | no_such_part(Int, Named)
+  | is_last(Named)
 
 pub Refusal is Shown {
   fn text(self) -> Text {
@@ -60,6 +61,8 @@ pub Refusal is Shown {
       :cut_unplaced(target) => "{target} has parts, so say where to split it, with --before or --at"
       :cuts_through(child) => "it would cut through {child}, so split that first"
       :no_such_part(number, target) => "{target} has no part {number}"
+      :is_last(target) =>
+        "nothing follows {target} in the same parent, so there's nothing to join it to"
     }
   }
 }
