@@ -18,8 +18,7 @@ pub fn add(track: Track, parent: Place?, start: Millis, end: Millis, label: Str)
   boundaries.insert(edit edited, slot, [start, end])
   edited.on(tier).insert(index, Annotation { start: slot, end: slot + 1, label })
   if boundaries.settle(edit edited) is some(clash) {
-    is_at_start = clash.second <= edited.on(tier)[index].start
-    fail obstacle(track, parent, tier, if is_at_start { index - 1 } else { index })
+    fail obstacle(track, parent, tier, if clash.second <= slot { index - 1 } else { index })
   }
 
   edited

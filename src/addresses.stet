@@ -51,7 +51,7 @@ pub fn Address.find_in(self, track: Track) -> Place? {
     choices = if found is some(parent) {
       track.inside(parent, step.tier)
     } else {
-      track.between(step.tier, 0, track.boundaries.size)
+      track.utterances()
     }
 
     found = choices.get(step.number - 1) else fail NotFound { address: self }

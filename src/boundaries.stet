@@ -54,7 +54,9 @@ fn find_clash(table: [Millis?]) -> Clash? {
 
 // Follows a change of times. Boundaries that now have the same time become one, so annotations that
 // touch share a boundary. Returns a clash if times have crossed, or an annotation has no room left.
+// Its positions are those that the boundaries had before this call.
 pub fn settle(edit track: Track) -> Clash? {
+  size_before = track.boundaries.size
   loop {
     clash = try find_clash(track.boundaries)
     is_tie = track.boundaries[clash.first] == track.boundaries[clash.second]
@@ -62,7 +64,11 @@ pub fn settle(edit track: Track) -> Clash? {
       tier.any(each => clash.first <= each.start and each.end <= clash.second)
     })
 
-    if has_annotation or not is_tie { return clash }
+    if has_annotation or not is_tie {
+      merged = size_before - track.boundaries.size
+      return Clash { first: clash.first + merged, second: clash.second + merged }
+    }
+
     merge(edit track, clash.first, clash.second)
   }
 }

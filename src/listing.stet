@@ -13,7 +13,7 @@ fn family(track: Track, top: Place) -> List<Place> {
 }
 
 fn everything(track: Track) -> List<Place> {
-  track.between(:utterance, 0, track.boundaries.size).flat_map(each => family(track, each))
+  track.utterances().flat_map(each => family(track, each))
 }
 
 fn line(track: Track, readings: [Reading], place: Place) -> Text {

@@ -35,6 +35,11 @@ pub type Refusal =
   | cuts_through(Named)
   | no_such_part(Int, Named)
   | is_last(Named)
+  | nothing_measured(Named)
+  | out_of_range
+  | no_room(Named)
+  | would_overlap(Named, Named)
+  | would_stray(child: Named, parent: Named)
 
 pub Refusal is Shown {
   fn text(self) -> Text {
@@ -63,11 +68,23 @@ pub Refusal is Shown {
       :no_such_part(number, target) => "{target} has no part {number}"
       :is_last(target) =>
         "nothing follows {target} in the same parent, so there's nothing to join it to"
+      :nothing_measured(target) =>
+        "{target} has no measured time to move, and an estimate isn't one"
+      :out_of_range => "it would put a time before 0 or after {seconds(u32.max_value())}"
+      :no_room(squeezed) => "it would leave no room for {squeezed}"
+      :would_overlap(first, second) => "{first} would overlap {second}"
+      :would_stray(child, parent) => "{child} wouldn't be inside {parent}"
     }
   }
 }
 
-fn listed(all: [Named]) -> Text { all.map(each => "{each}").join(", ") }
+// A mistyped time can pass over the whole interview, so only this many labels are named at once.
+const most_named = 50
+
+fn listed(all: [Named]) -> Text {
+  named = all.first_items(most_named).map(each => "{each}").join(", ")
+  if all.size > most_named { "{named} and {all.size - most_named} more" } else { named }
+}
 
 // For a time that could be on either side of an unmeasured boundary.
 pub fn order_unknown(track: Track, time: Millis, boundary: Size) -> Refusal {

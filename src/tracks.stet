@@ -68,6 +68,8 @@ pub fn Track.between(self, tier: Tier, start: Int, end: Int) -> List<Place> {
   List.filled_by(max(past - first, 0), offset => Place { tier, index: first + offset })
 }
 
+pub fn Track.utterances(self) -> List<Place> { @between(:utterance, 0, @boundaries.size) }
+
 pub fn Track.inside(self, parent: Place, tier: Tier) -> List<Place> {
   @between(tier, @at(parent).start, @at(parent).end)
 }

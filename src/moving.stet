@@ -1,0 +1,139 @@
+// Edits that change times. None of them changes the order of annotations, or any label.
+import ./boundaries { Clash }
+import ./refusals { Refusal, name }
+import ./times { Millis }
+import ./tracks { Place, Tier, Track }
+
+// What's to become of an annotation's start or end.
+pub type Edge = stays | goes_to(Millis) | loses_its_time
+
+// Whatever shares a boundary moves with it. If `is_alone`, only the annotation's own dependents do.
+pub fn move_edges(track: Track, target: Place, start: Edge, end: Edge, is_alone: Bool) -> Track {
+  if target.tier == :translation { fail Refusal.follows_utterance }
+  if start is :goes_to(from) and end is :goes_to(to) and to <= from { fail Refusal.ends_too_soon }
+
+  var before = copy track
+  if is_alone { detach(edit before, target, start != :stays, end != :stays) }
+
+  var after = copy before
+  retime(edit after.boundaries[before.at(target).start], start)
+  retime(edit after.boundaries[before.at(target).end], end)
+  settled(before, after)
+}
+
+fn retime(edit boundary: Millis?, edge: Edge) {
+  match edge {
+    :stays => {}
+    :goes_to(time) => boundary = time
+    :loses_its_time => boundary = none
+  }
+}
+
+// Adds `offset` to every measured time in an annotation, from its start to its end.
+pub fn shift(track: Track, target: Place, offset: Int, is_alone: Bool) -> Track {
+  if target.tier == :translation { fail Refusal.follows_utterance }
+
+  span = track.at(target)
+  if track.boundaries[span.start..span.end + 1].all(each => each is none) {
+    fail Refusal.nothing_measured(name(track, target))
+  }
+
+  var before = copy track
+  if is_alone {
+    detach(
+      edit before,
+      target,
+      track.boundaries[span.start] is not none,
+      track.boundaries[span.end] is not none,
+    )
+  }
+
+  var after = copy before
+  for at in before.at(target).start..before.at(target).end + 1 {
+    time = before.boundaries[at] else continue
+    shifted = Int(time).checked_add(offset) else fail Refusal.out_of_range
+    after.boundaries[at] = u32.of(shifted) else fail Refusal.out_of_range
+  }
+
+  settled(before, after)
+}
+
+// Gives `target` and its dependents their own copy of its start, its end or both, just inside the
+// boundary that they shared with its neighbor or its parent.
+fn detach(edit track: Track, target: Place, at_start: Bool, at_end: Bool) {
+  if at_start {
+    start = track.at(target).start
+    boundaries.insert(edit track, start + 1, [track.boundaries[start]])
+    for tier in target.tier.with_dependents() {
+      for edit each in track.on(tier) {
+        if each.start == start { each.start = start + 1 }
+      }
+    }
+  }
+
+  if at_end {
+    end = track.at(target).end
+    boundaries.insert(edit track, end, [track.boundaries[end]])
+    for tier in target.tier.with_dependents() {
+      for edit each in track.on(tier) {
+        if each.end == end + 1 { each.end = end }
+      }
+    }
+  }
+
+  boundaries.drop_unused(edit track)
+}
+
+// `before` and `after` differ only in their times.
+fn settled(before: Track, after: Track) -> Track {
+  var edited = copy after
+  if boundaries.settle(edit edited) is some(clash) { fail explain(before, after, clash) }
+  edited
+}
+
+// ## Saying what's in the way
+
+fn explain(before: Track, after: Track, clash: Clash) -> Refusal {
+  went_later = before.boundaries[clash.first] != after.boundaries[clash.first]
+  (from, to) = passed_over(after.boundaries, clash, went_later)
+  squeezed = Tier.all.flat_map(tier => before.between(tier, from, to))
+  if squeezed.is_empty() { return closed_pause(before, clash.first + 1) }
+
+  labeled = squeezed.filter(place => not before.at(place).label.is_empty())
+  if labeled.is_empty() { return :no_room(name(before, squeezed[0])) }
+  :discards(labeled.map(place => name(before, place)))
+}
+
+// Widens a clash to take in every measured boundary that the moved one has reached or passed.
+fn passed_over(table: [Millis?], clash: Clash, went_later: Bool) -> (Size, Size) {
+  moved =
+    table[if went_later { clash.first } else { clash.second }] else panic("a clash is measured")
+  var from = clash.first, to = clash.second
+  if went_later {
+    for at in clash.second..table.size {
+      if (table[at] else continue) > moved { break }
+      to = at
+    }
+  } else {
+    for at in reverse 0..clash.first {
+      if (table[at] else continue) < moved { break }
+      from = at
+    }
+  }
+
+  (from, to)
+}
+
+// No annotation is squeezed, so `slot` is a pause, and what's on either side of it would cross.
+fn closed_pause(track: Track, slot: Size) -> Refusal {
+  parent = boundaries.covering(track, :word, slot) else boundaries.covering(track, :utterance, slot)
+  siblings = if parent is some(place) { track.parts_of(place) } else { track.utterances() }
+  left = siblings.last_where(place => track.at(place).end < slot)
+  right = siblings.first_where(place => track.at(place).start >= slot)
+  if left is some(first) and right is some(second) {
+    return :would_overlap(name(track, first), name(track, second))
+  }
+
+  child = left else right else panic("a parent with no parts would have been squeezed")
+  :would_stray(name(track, child), name(track, parent else panic("a pause has two sides")))
+}
