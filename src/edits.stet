@@ -1,6 +1,7 @@
 // The edits that can be made to a track.
 import ./adding
 import ./joining
+import ./moving { Edge }
 import ./refusals { Refusal }
 import ./removing
 import ./splitting { Cut }
@@ -15,6 +16,8 @@ pub type Edit =
   | remove
   | split(Cut, tail: Text)
   | join
+  | move_edges(start: Edge, end: Edge, is_alone: Bool)
+  | shift(offset: Int, is_alone: Bool)
 
 type Labels = List<Text> where it.size > 0
 
@@ -28,6 +31,9 @@ pub fn apply(track: Track, target: Place?, change: Edit) -> Track {
     :remove => removing.remove(track, annotation(target))
     :split(cut, tail) => splitting.split(track, annotation(target), cut, tail)
     :join => joining.join(track, annotation(target))
+    :move_edges(start, end, is_alone) =>
+      moving.move_edges(track, annotation(target), start, end, is_alone)
+    :shift(offset, is_alone) => moving.shift(track, annotation(target), offset, is_alone)
   }
 }
 

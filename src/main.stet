@@ -4,11 +4,12 @@
 import cli
 import io
 import ./addresses { Address }
-import ./arguments { Label, Labels, Measured }
+import ./arguments { Label, Labels, Measured, MeasuredOrNone, Seconds }
 import ./edits { Edit }
 import ./interviews { Interview }
 import ./labels
 import ./listing
+import ./moving { Edge }
 import ./refusals
 import ./splitting { Cut }
 import ./storage
@@ -34,6 +35,7 @@ type Command =
   | remove(address: Address, Saving)  // remove an unlabeled annotation and its dependents
   | split(address: Address, Splitting)  // split an annotation in two
   | join(address: Address, Saving)  // join an annotation to the next one
+  | move(address: Address, Moving)  // move an annotation, or its start or end
 
 data Saving {
   out: cli.File?,  // write this new file, and leave FILE as it is
@@ -72,6 +74,33 @@ Splitting is cli.Cli {
 fn Splitting.cut(self) -> Cut {
   if @at is some(time) { return :at(time.millis) }
   if @before is some(number) { :before_part(number) } else { :unmeasured }
+}
+
+data Moving {
+  start: MeasuredOrNone?,  // the new start, or "none" to keep only its order
+  end: MeasuredOrNone?,  // the new end, or "none" to keep only its order
+  by: Seconds?,  // move the annotation and all that's in it this much later, or earlier if negative
+  alone: Bool,  // leave a neighbor or a parent that shares a boundary where it is
+  out: cli.File?,  // write this new file, and leave FILE as it is
+}
+  where (by is none) != (start is none and end is none),
+    "give either --by, or --start, --end or both"
+
+Moving is cli.Cli {
+  start as "--start TIME"
+  end as "--end TIME"
+  by as "--by SECONDS"
+  out as "-o --out NEW_FILE"
+}
+
+fn Moving.change(self) -> Edit {
+  if @by is some(offset) { return :shift(offset.units, @alone) }
+  :move_edges(edge(@start), edge(@end), @alone)
+}
+
+fn edge(given: MeasuredOrNone?) -> Edge {
+  wanted = given else return :stays
+  if wanted.millis is some(time) { :goes_to(time) } else { :loses_its_time }
 }
 
 fn show(interview: Interview, address: Address?) -> Text {
@@ -115,6 +144,7 @@ fn run(path: Path, command: Command) -> Text {
     :remove(address, given) => revise(path, given.out, address, :remove)
     :split(address, given) => revise(path, given.out, address, :split(given.cut(), given.tail))
     :join(address, given) => revise(path, given.out, address, :join)
+    :move(address, given) => revise(path, given.out, address, given.change())
   }
 }
 

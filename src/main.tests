@@ -142,3 +142,18 @@ test "join undoes a split" with scenarios {
     prints("talk join ANN:1.2.2", ["ANN:1.2.2|sound|1.600|2.000|æt"])
   })
 }
+
+test "move lists the annotations that followed" with scenarios {
+  with_talk(() => {
+    prints("talk move ANN:2.1 --start 2.5", [
+      "ANN:2|utterance|2.500|4.000|sat down",
+      "ANN:2.1|word|2.500|3.400|sat",
+    ])
+    prints("talk move ANN:2.1 --start 2.6 --alone", ["ANN:2.1|word|2.600|3.400|sat"])
+    prints("talk move ANN:2.2 --by -0.05", ["ANN:2.2|word|3.450|3.850|down"])
+    prints("talk move ANN:2.2 --end none", ["ANN:2.2|word|3.450|~3.725|down"])
+    stops("talk move ANN:2 --end 3.45", 1, `refused: it would discard ANN:2.2 "down"`)
+    expect run_command("talk move ANN:2 {each("", "--by 1 --end 9", "--end ~3.725")}").exit_code
+      == 2
+  })
+}
