@@ -1,4 +1,5 @@
 // What the command prints: a line for each annotation, with tabs between its columns.
+import unicode
 import ./addresses { address_of }
 import ./labels
 import ./times { Reading }
@@ -54,4 +55,22 @@ pub fn changes(before: Track, after: Track) -> Text {
 fn row(track: Track, readings: [Reading], place: Place) -> (Tier, Reading, Reading, Str) {
   each = track.at(place)
   (place.tier, readings[each.start], readings[each.end], each.label)
+}
+
+// Lists each sound that's labeled `sound`, with its speaker and its word. An accented letter
+// matches whether or not it was typed as one character, but case matters, as it does in SAMPA.
+pub fn occurrences(track: Track, sound: Str) -> Text {
+  wanted = unicode.nfc(sound)
+  readings = times.readings(track.boundaries)
+  var text = ""
+  for index, each in track.on(:sound) {
+    if unicode.nfc(each.label) != wanted { continue }
+
+    place = Place { tier: :sound, index }
+    word = track.at(track.parent_of(place) else panic("a sound has a word"))
+    text.add("{track.speaker}\t{labels.printable(word.label)}\t")
+    text.add("{readings[each.start]}\t{readings[each.end]}\t{address_of(track, place)}\n")
+  }
+
+  text
 }

@@ -20,3 +20,15 @@ test "an outline puts each parent before its children" {
 test "an outline of one word leaves out the rest" {
   expect outline(ann(), Place { tier: :word, index: 0 }) == "ANN:1.1\tword\t1.000\t~1.300\tthe\n"
 }
+
+test "a sound is found by its whole label, on the sound tier only" {
+  expect occurrences(ann(), "æ") == "ANN\tcat\t1.600\t~1.800\tANN:1.2.2\n"
+  expect occurrences(ann(), each("K", "cat", "kæ", "")) == ""
+}
+
+test "an accent matches however it was typed" {
+  var track = ann()
+  track.on(:sound)[0].label = each("ã", "a\u{303}")
+  expect occurrences(track, each("ã", "a\u{303}")).ends_with("ANN:1.2.1\n")
+  expect occurrences(track, "a") == ""
+}

@@ -36,6 +36,7 @@ type Command =
   | split(address: Address, Splitting)  // split an annotation in two
   | join(address: Address, Saving)  // join an annotation to the next one
   | move(address: Address, Moving)  // move an annotation, or its start or end
+  | find(sound: Text)  // list a sound's occurrences: speaker, word, start, end and address
 
 data Saving {
   out: cli.File?,  // write this new file, and leave FILE as it is
@@ -145,6 +146,8 @@ fn run(path: Path, command: Command) -> Text {
     :split(address, given) => revise(path, given.out, address, :split(given.cut(), given.tail))
     :join(address, given) => revise(path, given.out, address, :join)
     :move(address, given) => revise(path, given.out, address, given.change())
+    :find(sound) =>
+      storage.load(path).tracks.map(track => listing.occurrences(track, sound)).join("")
   }
 }
 

@@ -157,3 +157,17 @@ test "move lists the annotations that followed" with scenarios {
       == 2
   })
 }
+
+test "find lists each speaker's occurrences, with the word around each" with scenarios {
+  with_talk(() => {
+    for command in ["add BO '' --start 0 --end 3", "divide BO:1 tut", "divide BO:1.1 t ʌ t"] {
+      expect run_command("talk {command}").exit_code == 0
+    }
+
+    prints("talk find t", [
+      "ANN|cat|~1.800|2.000|ANN:1.2.3", "BO|tut|0.000|~1.000|BO:1.1.1",
+      "BO|tut|~2.000|3.000|BO:1.1.3",
+    ])
+    prints("talk find ŋ", [])
+  })
+}
