@@ -1,0 +1,126 @@
+// Long runs of random edits. Times come from a short range, so that they often tie.
+import random { Rng }
+import ./layers
+import ./model { Item }
+import ./tracks { Tier }
+
+fn any_time(edit rng: Rng, near: Millis?) -> Millis {
+  u32(if near is some(time) { max(Int(time) - 3, 0) + rng.below(9) } else { rng.below(50) })
+}
+
+fn any_label(edit rng: Rng) -> Text { ["", "", "a", "b c"][rng.below(4)] }
+
+fn any_target(edit rng: Rng, track: Track) -> Place? {
+  tier = Tier.all[rng.below(4)]
+  count = track.on(tier).size
+  if count == 0 or rng.below(10) == 0 { none } else { Place { tier, index: rng.below(count) } }
+}
+
+// Returns an edit that keeps every boundary measured.
+fn measured_edit(edit rng: Rng, track: Track, target: Place?) -> Edit {
+  start = any_time(
+    edit rng,
+    if target is some(place) { track.boundaries[track.at(place).start] } else { none },
+  )
+  end = any_time(
+    edit rng,
+    if target is some(place) { track.boundaries[track.at(place).end] } else { start + 5 },
+  )
+  is_alone = rng.below(2) == 0
+  match rng.below(13) {
+    0 => :translate(any_label(edit rng))
+    1 => :relabel(any_label(edit rng), any_label(edit rng))
+    2 => :remove
+    3 => :split(:at(start), "")
+    4 => :join
+    5 => :move_edges(:goes_to(start), :stays, is_alone)
+    6 => :move_edges(:stays, :goes_to(end), is_alone)
+    7 => :move_edges(:goes_to(start), :goes_to(end), is_alone)
+    8 => :shift(rng.below(9) - 4, is_alone)
+    else => :add(start, end, any_label(edit rng))
+  }
+}
+
+fn any_edit(edit rng: Rng, track: Track, target: Place?) -> Edit {
+  match rng.below(12) {
+    0 | 1 => :divide([any_label(edit rng), any_label(edit rng)])
+    2 => :split(:unmeasured, "")
+    3 => :split(:before_part(rng.below(4)), ["", "c"][rng.below(2)])
+    4 => :move_edges(:loses_its_time, :stays, rng.below(2) == 0)
+    5 => :move_edges(:stays, :loses_its_time, rng.below(2) == 0)
+    else => measured_edit(edit rng, track, target)
+  }
+}
+
+fn item_at(track: Track, place: Place) -> Item {
+  each = track.at(place)
+  start = track.boundaries[each.start] else panic("it's measured")
+  end = track.boundaries[each.end] else panic("it's measured")
+  Item { tier: place.tier, start, end, label: each.label }
+}
+
+fn items_of(track: Track) -> List<Item> {
+  Tier.all.flat_map(tier => List.filled_by(track.on(tier).size, index => item_at(track, Place {
+    tier,
+    index,
+  })))
+}
+
+test "with measured times, the same edits are made and refused as in the model" (seed: u64) {
+  var rng = random.new(seed), track = Track { speaker: "A" }
+  for _ in 0..150 {
+    target = any_target(edit rng, track)
+    change = measured_edit(edit rng, track, target)
+    expected = model.edited(items_of(track), target.map(place => item_at(track, place)), change)
+    track = apply(track, target, change) catch _ {
+      expect expected is none
+      continue
+    }
+
+    expect layers.flaw(track) is none
+    expect items_of(track) == expected?.sorted_by(item => (Int(item.tier), item.start))
+  }
+}
+
+// Everything that's written on a tier, in order, without the spaces.
+fn writing(track: Track, tier: Tier) -> Text {
+  track.on(tier).map(each => each.label).join("").replace(" ", "")
+}
+
+fn measured_times(track: Track) -> List<Int> {
+  track.boundaries.filter_map(each => each.map(time => Int(time)))
+}
+
+fn allowed_times(before: Track, change: Edit) -> List<Int> {
+  var allowed = measured_times(before)
+  if change is :add(start, end, _) { allowed.extend([start, end]) }
+  if change is :split(:at(time), _) { allowed.push(time) }
+  if change is :move_edges(:goes_to(time), _, _) { allowed.push(time) }
+  if change is :move_edges(_, :goes_to(time), _) { allowed.push(time) }
+  if change is :shift(offset, _) {
+    allowed.append(measured_times(before).map(time => time + offset))
+  }
+
+  allowed
+}
+
+test "with unmeasured boundaries too, no edit breaks a tier, loses writing or invents a time" (
+  seed: u64,
+) {
+  var rng = random.new(seed), track = Track { speaker: "A" }
+  for _ in 0..150 {
+    target = any_target(edit rng, track)
+    change = any_edit(edit rng, track, target)
+    before = copy track
+    track = apply(before, target, change) catch refusal {
+      expect not "{refusal}".is_empty()
+      continue
+    }
+
+    expect layers.flaw(track) is none
+    expect measured_times(track).all(time => allowed_times(before, change).has(time))
+    if change is :split(_, _) | :join | :remove | :move_edges(_, _, _) | :shift(_, _) {
+      expect Tier.all.all(tier => writing(track, tier) == writing(before, tier))
+    }
+  }
+}
