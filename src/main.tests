@@ -1,5 +1,7 @@
 // These tests run the real main on a simulated machine.
-import server/scenarios { CommandResult, read_file_bytes, run_command, write_file }
+import server/scenarios {
+  CommandResult, check_all_or_nothing, check_concurrent, read_file_bytes, run_command, write_file,
+}
 import ./samples { ann }
 import ./tracks
 
@@ -170,4 +172,28 @@ test "find lists each speaker's occurrences, with the word around each" with sce
     ])
     prints("talk find ŋ", [])
   })
+}
+
+// ## Crashes and other runs
+
+table Concurrent | arguments: Str {
+  split          | "talk split ANN:2 --at 3.45"
+  join           | "talk join ANN:1"
+  add            | "talk add BO um --start 0 --end 1"
+  speaker        | "talk speaker CY"
+  to_new_file    | "talk join ANN:1.1 -o second"
+  new_file       | "second new"
+  show           | "talk show"
+}
+
+test "two commands at once act as if one ran after the other" (
+  first: Concurrent,
+  second: Concurrent,
+) with scenarios {
+  with_talk(() => check_concurrent(first.arguments, second.arguments))
+}
+
+test "whatever fails, the file is the old one or the new one" with scenarios {
+  command = each("talk move ANN:1 --end 2.5", "talk join ANN:1 -o second")
+  with_talk(() => check_all_or_nothing(command))
 }
