@@ -1,0 +1,87 @@
+#!/usr/bin/env python3
+"""Runs each command on a million sounds, far more than an interview has.
+
+The file is written here from FORMAT.md alone, so this checks that page too.
+"""
+import os
+import subprocess
+import time
+import zlib
+
+UTTERANCES = 25_000  # Each has ten words of four sounds, and only its words' starts are measured.
+
+
+def number(n):
+    out = bytearray()
+    while n >= 128:
+        out.append(n & 127 | 128)
+        n >>= 7
+    return bytes(out) + bytes([n])
+
+
+def text(s):
+    return number(len(s.encode())) + s.encode()
+
+
+def listed(items):
+    return number(len(items)) + b"".join(items)
+
+
+def boundary(millis):
+    return b"\0" if millis is None else b"\1" + millis.to_bytes(4, "big")
+
+
+def annotation(start, end, label):
+    return number(start) + number(end) + text(label)
+
+
+def interview():
+    table, utterances, words, sounds, translations = [], [], [], [], []
+    for u in range(UTTERANCES):
+        first = len(table)
+        utterances.append(annotation(first, first + 40, "cats and more cats"))
+        translations.append(annotation(first, first + 40, "des chats"))
+        for w in range(10):
+            words.append(annotation(len(table), len(table) + 4, "cats"))
+            for s, sound in enumerate("kæts"):
+                sounds.append(annotation(len(table), len(table) + 1, sound))
+                table.append(boundary(u * 5000 + w * 400 if s == 0 else None))
+        table.append(boundary(u * 5000 + 4000))
+    track = text("ANN") + b"".join(map(listed, [table, utterances, words, sounds, translations]))
+    body = b"TIER\1" + listed([track])
+    return body + zlib.crc32(body).to_bytes(4, "big")
+
+
+def tiers(*arguments, code=0):
+    began = time.monotonic()
+    run = subprocess.run([os.environ["PROGRAM"], "large.tier", *arguments], capture_output=True)
+    print(f"{time.monotonic() - began:.2f} s: {' '.join(arguments[:6])}")
+    assert run.returncode == code, (arguments[:6], run.returncode, run.stderr)
+    return (run.stderr if code else run.stdout).decode()
+
+
+original = interview()
+with open("large.tier", "wb") as file:
+    file.write(original)
+
+assert tiers("show").count("\n") == 1 + UTTERANCES * 52
+found = tiers("find", "æ").splitlines()
+assert len(found) == UTTERANCES * 10
+assert found[-1] == "ANN\tcats\t~124998.700\t~124998.800\tANN:25000.10.2"
+
+# A mistyped time passes over nearly everything, and the refusal still fits on a screen.
+refusal = tiers("move", "ANN:1", "--end", "999999", code=1)
+assert 'discard ANN:2 "cats and more cats"' in refusal and refusal.endswith(" 1299898 more\n")
+
+# Each edit is undone by another, so the file ends as it began.
+tiers("split", "ANN:1", "--before", "5", "--tail", "more cats")
+tiers("join", "ANN:1")
+tiers("move", "ANN:2", "--by", "0.5", "--alone")
+tiers("move", "ANN:2", "--by", "-0.5")
+tiers("add", "ANN", "um", "--start", "4.2", "--end", "4.8")
+tiers("translate", "ANN:2", "")
+tiers("divide", "ANN:2", *[""] * 20_000)
+tiers("label", "ANN:2", "", "--was", "um")
+tiers("remove", "ANN:2")
+with open("large.tier", "rb") as file:
+    assert file.read() == original
