@@ -1,7 +1,7 @@
 // Changes to the boundary table. Each one renumbers the annotations on every tier to match.
 //
 // A *slot* is where a new boundary could go: slot 3 is between boundaries 2 and 3.
-import ./times { Millis }
+import ./times { Millis, adds_no_time }
 import ./tracks { Place, Tier, Track }
 
 fn renumber(edit track: Track, new_position: fn(Size) -> Size) {
@@ -25,6 +25,8 @@ fn merge(edit track: Track, first: Size, last: Size) {
 }
 
 pub fn drop_unused(edit track: Track) {
+  claim adds_no_time(old track.boundaries, track.boundaries)
+
   var kept = List<Millis?>(), new_positions = List<Size>()
   for at, is_used in track.boundaries_in_use() {
     new_positions.push(kept.size)
@@ -56,6 +58,8 @@ fn find_clash(table: [Millis?]) -> Clash? {
 // touch share a boundary. Returns a clash if times have crossed, or an annotation has no room left.
 // Its positions are those that the boundaries had before this call.
 pub fn settle(edit track: Track) -> Clash? {
+  claim adds_no_time(old track.boundaries, track.boundaries)
+
   size_before = track.boundaries.size
   loop {
     clash = try find_clash(track.boundaries)

@@ -23,6 +23,15 @@ type Labels = List<Text> where it.size > 0
 
 // Returns the track with `change` made at `target`, which is none for the speaker's own address.
 pub fn apply(track: Track, target: Place?, change: Edit) -> Track {
+  // No estimate is saved as a measurement, since the only new times are those that the edit gives.
+  claim if succeeds {
+    every boundary in result.boundaries {
+      if boundary is some(time) {
+        track.boundaries.has(time) or gives_time(change, track, time)
+      }
+    }
+  }
+
   match change {
     :add(start, end, label) => adding.add(track, target, start, end, label)
     :divide(labels) => adding.divide(track, annotation(target), labels)
@@ -38,3 +47,16 @@ pub fn apply(track: Track, target: Place?, change: Edit) -> Track {
 }
 
 fn annotation(target: Place?) -> Place { target else fail Refusal.not_an_annotation }
+
+spec fn gives_time(change: Edit, track: Track, time: Millis) -> Bool {
+  match change {
+    :add(start, end, _) => time == start or time == end
+    :split(cut, _) => cut is :at(given) and time == given
+    :move_edges(start, end, _) =>
+      (start is :goes_to(from) and time == from) or (end is :goes_to(to) and time == to)
+    :shift(offset, _) => any boundary in track.boundaries {
+      boundary is some(measured) and Int(time) == measured + offset
+    }
+    :divide(_) | :translate(_) | :relabel(_, _) | :remove | :join => false
+  }
+}

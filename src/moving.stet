@@ -1,7 +1,7 @@
 // Edits that change times. None of them changes the order of annotations, or any label.
 import ./boundaries { Clash }
 import ./refusals { Refusal, name }
-import ./times { Millis }
+import ./times { Millis, adds_no_time }
 import ./tracks { Place, Tier, Track }
 
 // What's to become of an annotation's start or end.
@@ -31,6 +31,8 @@ fn retime(edit boundary: Millis?, edge: Edge) {
 
 // Adds `offset` to every measured time in an annotation, from its start to its end.
 pub fn shift(track: Track, target: Place, offset: Int, is_alone: Bool) -> Track {
+  claim if succeeds { only_shifts(track.boundaries, result.boundaries, offset) }
+
   if target.tier == :translation { fail Refusal.follows_utterance }
 
   span = track.at(target)
@@ -50,6 +52,8 @@ pub fn shift(track: Track, target: Place, offset: Int, is_alone: Bool) -> Track 
 
   var after = copy before
   for at in before.at(target).start..before.at(target).end + 1 {
+    invariant only_shifts(track.boundaries, after.boundaries, offset)
+
     time = before.boundaries[at] else continue
     shifted = Int(time).checked_add(offset) else fail Refusal.out_of_range
     after.boundaries[at] = u32.of(shifted) else fail Refusal.out_of_range
@@ -58,9 +62,19 @@ pub fn shift(track: Track, target: Place, offset: Int, is_alone: Bool) -> Track 
   settled(before, after)
 }
 
+spec fn only_shifts(before: [Millis?], after: [Millis?], offset: Int) -> Bool {
+  every boundary in after {
+    if boundary is some(time) {
+      before.has(time) or any source in before { source is some(was) and Int(time) == was + offset }
+    }
+  }
+}
+
 // Gives `target` and its dependents their own copy of its start, its end or both, just inside the
 // boundary that they shared with its neighbor or its parent.
 fn detach(edit track: Track, target: Place, at_start: Bool, at_end: Bool) {
+  claim adds_no_time(old track.boundaries, track.boundaries)
+
   if at_start {
     start = track.at(target).start
     boundaries.insert(edit track, start + 1, [track.boundaries[start]])
@@ -86,6 +100,8 @@ fn detach(edit track: Track, target: Place, at_start: Bool, at_end: Bool) {
 
 // `before` and `after` differ only in their times.
 fn settled(before: Track, after: Track) -> Track {
+  claim if succeeds { adds_no_time(after.boundaries, result.boundaries) }
+
   var edited = copy after
   if boundaries.settle(edit edited) is some(clash) { fail explain(before, after, clash) }
   edited

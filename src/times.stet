@@ -7,6 +7,10 @@ pub type Millis = u32
 // holds one.
 pub type Reading = measured(Millis) | estimated(Int) | unknown
 
+pub spec fn adds_no_time(before: [Millis?], after: [Millis?]) -> Bool {
+  every boundary in after { boundary is none or before.has(boundary) }
+}
+
 // Spreads each run of unmeasured boundaries evenly between the measured ones around it.
 pub fn readings(boundaries: [Millis?]) -> List<Reading> {
   var found = List.filled(boundaries.size, Reading.unknown)
