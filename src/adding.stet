@@ -1,5 +1,6 @@
 // Edits that make new annotations.
 import ./boundaries
+import ./labels { keeps_labels }
 import ./refusals { Refusal, name }
 import ./times { Millis }
 import ./tracks { Annotation, Place, Tier, Track }
@@ -8,6 +9,8 @@ fn parts_tier(parent: Place) -> Tier { parent.tier.parts() else fail Refusal.no_
 
 // Adds an annotation with measured times inside `parent`, or an utterance if there's no parent.
 pub fn add(track: Track, parent: Place?, start: Millis, end: Millis, label: Str) -> Track {
+  claim if succeeds { keeps_labels(track, result, "") }
+
   if end <= start { fail Refusal.ends_too_soon }
 
   tier = if parent is some(place) { parts_tier(place) } else { Tier.utterance }
@@ -58,27 +61,30 @@ fn obstacle(track: Track, parent: Place?, tier: Tier, index: Int) -> Refusal {
 }
 
 // Fills an empty parent with a part for each label. The boundaries between them have only an order.
-pub fn divide(track: Track, parent: Place, labels: [Text]) -> Track {
-  require not labels.is_empty()
+pub fn divide(track: Track, parent: Place, part_labels: [Text]) -> Track {
+  claim if succeeds { keeps_labels(track, result, "") }
+  require not part_labels.is_empty()
 
   tier = parts_tier(parent)
   if track.inside(parent, tier).first() is some(part) { fail Refusal.overlaps(name(track, part)) }
 
   start = track.at(parent).start
   index = track.on(tier).partition_point(each => each.start < start)
-  parts = List.filled_by(labels.size, n => Annotation {
+  parts = List.filled_by(part_labels.size, n => Annotation {
     start: start + n,
     end: start + n + 1,
-    label: labels[n],
+    label: part_labels[n],
   })
 
   var edited = copy track
-  boundaries.insert(edit edited, start + 1, List<Millis?>.filled(labels.size - 1, none))
+  boundaries.insert(edit edited, start + 1, List<Millis?>.filled(part_labels.size - 1, none))
   edited.on(tier) = edited.on(tier)[..index] + parts + edited.on(tier)[index..]
   edited
 }
 
 pub fn translate(track: Track, utterance: Place, label: Str) -> Track {
+  claim if succeeds { keeps_labels(track, result, "") }
+
   if utterance.tier != :utterance { fail Refusal.not_an_utterance }
   if track.inside(utterance, :translation).first() is some(other) {
     fail Refusal.translated(name(track, other))

@@ -1,30 +1,68 @@
 // Changes to the boundary table. Each one renumbers the annotations on every tier to match.
 //
 // A *slot* is where a new boundary could go: slot 3 is between boundaries 2 and 3.
+import ./labels { labels_on, same_labels }
+import ./layers { is_layered }
 import ./times { Millis, adds_no_time }
-import ./tracks { Place, Tier, Track }
+import ./tracks { Annotation, Place, Tier, Track }
 
-fn renumber(edit track: Track, new_position: fn(Size) -> Size) {
-  for edit tier in track.tiers {
-    for edit each in tier {
-      each.start = new_position(each.start)
-      each.end = new_position(each.end)
+inline fn renumber(edit track: Track, new_position: pure fn(Size) -> Size) {
+  for edit tier in track.tiers { renumber_tier(edit tier, new_position) }
+}
+
+fn renumber_tier(edit tier: List<Annotation>, new_position: pure fn(Size) -> Size) {
+  claim labels_on(tier) == labels_on(old tier)
+  claim tier.size == old tier.size
+  claim every at, each in old tier {
+    tier[at] == Annotation {
+      start: new_position(each.start),
+      end: new_position(each.end),
+      label: each.label,
     }
+  }
+
+  for edit each in tier {
+    each.start = new_position(each.start)
+    each.end = new_position(each.end)
   }
 }
 
 pub fn insert(edit track: Track, slot: Size, added: [Millis?]) {
+  claim track.boundaries == (old track).boundaries[..slot] + added + (old track).boundaries[slot..]
+  claim every at in 0..4 {
+    made_room((old track).tiers[at], track.tiers[at], slot, added.size)
+  }
+
+  claim if is_layered(old track) { is_layered(track) }
+  claim same_labels(old track, track)
+
   renumber(edit track, at => if at < slot { at } else { at + added.size })
   track.boundaries = track.boundaries[..slot] + added + track.boundaries[slot..]
 }
 
+// The same annotations, once `count` boundaries have gone in at `slot`.
+pub spec fn made_room(before: [Annotation], after: [Annotation], slot: Int, count: Int) -> Bool {
+  after.size == before.size and every at in 0..before.size {
+    after[at].start == pushed(before[at].start, slot, count)
+      and after[at].end == pushed(before[at].end, slot, count)
+      and after[at].label == before[at].label
+  }
+}
+
+pub spec fn pushed(position: Int, slot: Int, count: Int) -> Int {
+  if position < slot { position } else { position + count }
+}
+
 // Makes `first` stand for all the boundaries up to `last`.
 fn merge(edit track: Track, first: Size, last: Size) {
+  claim same_labels(old track, track)
+
   renumber(edit track, at => if at <= last { min(at, first) } else { at - (last - first) })
   track.boundaries.remove_range(first + 1, last + 1)
 }
 
 pub fn drop_unused(edit track: Track) {
+  claim same_labels(old track, track)
   claim adds_no_time(old track.boundaries, track.boundaries)
 
   var kept = List<Millis?>(), new_positions = List<Size>()
@@ -58,6 +96,7 @@ fn find_clash(table: [Millis?]) -> Clash? {
 // touch share a boundary. Returns a clash if times have crossed, or an annotation has no room left.
 // Its positions are those that the boundaries had before this call.
 pub fn settle(edit track: Track) -> Clash? {
+  claim same_labels(old track, track)
   claim adds_no_time(old track.boundaries, track.boundaries)
 
   size_before = track.boundaries.size

@@ -1,6 +1,8 @@
 // The edits that can be made to a track.
 import ./adding
 import ./joining
+import ./labels { keeps_labels, same_labels, same_writing }
+import ./layers { is_valid }
 import ./moving { Edge }
 import ./refusals { Refusal }
 import ./removing
@@ -23,6 +25,8 @@ type Labels = List<Text> where it.size > 0
 
 // Returns the track with `change` made at `target`, which is none for the speaker's own address.
 pub fn apply(track: Track, target: Place?, change: Edit) -> Track {
+  proved require is_valid(track)
+
   // No estimate is saved as a measurement, since the only new times are those that the edit gives.
   claim if succeeds {
     every boundary in result.boundaries {
@@ -32,9 +36,19 @@ pub fn apply(track: Track, target: Place?, change: Edit) -> Track {
     }
   }
 
+  // No label is discarded, unless the edit spells it out.
+  claim if succeeds {
+    match change {
+      :move_edges(_, _, _) | :shift(_, _) => same_labels(track, result)
+      :split(_, _) | :join => same_writing(track, result)
+      :add(_, _, _) | :divide(_) | :translate(_) | :remove => keeps_labels(track, result, "")
+      :relabel(_, was) => keeps_labels(track, result, was)
+    }
+  }
+
   match change {
     :add(start, end, label) => adding.add(track, target, start, end, label)
-    :divide(labels) => adding.divide(track, annotation(target), labels)
+    :divide(parts) => adding.divide(track, annotation(target), parts)
     :translate(label) => adding.translate(track, annotation(target), label)
     :relabel(label, was) => removing.relabel(track, annotation(target), label, was)
     :remove => removing.remove(track, annotation(target))

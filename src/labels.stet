@@ -1,4 +1,5 @@
-// The text of labels.
+// The text of labels, and what it means to keep them.
+import ./tracks { Annotation, Track }
 
 fn is_control(c: Char) -> Bool { c is '\u{0}'..='\u{1f}' | '\u{7f}'..='\u{9f}' }
 
@@ -13,3 +14,48 @@ pub fn printable(label: Str) -> Text {
 }
 
 expect printable("tʃ\t\u{1b}[2J") == `tʃ\x09\x1b[2J`
+
+// ## Terms for claims
+
+pub spec fn labels_on(tier: [Annotation]) -> [Text] { tier.map(each => each.label) }
+
+pub spec fn same_labels(before: Track, after: Track) -> Bool {
+  every at in 0..4 { labels_on(after.tiers[at]) == labels_on(before.tiers[at]) }
+}
+
+// Each tier has every label at least as often as it did, apart from one use of `given_up`.
+pub spec fn keeps_labels(before: Track, after: Track, given_up: Str) -> Bool {
+  every at in 0..4 {
+    every label: Text {
+      if not label.is_empty() {
+        uses_of(label, after.tiers[at])
+          >= uses_of(label, before.tiers[at]) - if label == given_up { 1 } else { 0 }
+      }
+    }
+  }
+}
+
+pub spec fn uses_of(label: Str, tier: [Annotation]) -> Int {
+  labels_on(tier).count(each => each == label)
+}
+
+// Read from start to end, each tier says just what it did, apart from spaces.
+pub spec fn same_writing(before: Track, after: Track) -> Bool {
+  every at in 0..4 { writing(after.tiers[at]) == writing(before.tiers[at]) }
+}
+
+pub spec fn writing(tier: [Annotation]) -> [u8] {
+  labels_on(tier).flat_map(label => without_spaces(label))
+}
+
+pub spec fn without_spaces(label: Str) -> [u8] { label.bytes.filter(byte => not byte.is_space()) }
+
+// Replacing some annotations with others that say the same leaves the tier saying the same.
+pub proof fn writing_is_local(tier: [Annotation], from: Int, to: Int, others: [Annotation]) {
+  require 0 <= from <= to <= tier.size
+  claim if writing(others) == writing(tier[from..to]) {
+    writing(tier[..from] + others + tier[to..]) == writing(tier)
+  }
+
+  prove tier == tier[..from] + tier[from..to] + tier[to..]
+}

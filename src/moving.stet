@@ -1,5 +1,6 @@
 // Edits that change times. None of them changes the order of annotations, or any label.
 import ./boundaries { Clash }
+import ./labels { same_labels }
 import ./refusals { Refusal, name }
 import ./times { Millis, adds_no_time }
 import ./tracks { Place, Tier, Track }
@@ -9,6 +10,8 @@ pub type Edge = stays | goes_to(Millis) | loses_its_time
 
 // Whatever shares a boundary moves with it. If `is_alone`, only the annotation's own dependents do.
 pub fn move_edges(track: Track, target: Place, start: Edge, end: Edge, is_alone: Bool) -> Track {
+  claim if succeeds { same_labels(track, result) }
+
   if target.tier == :translation { fail Refusal.follows_utterance }
   if start is :goes_to(from) and end is :goes_to(to) and to <= from { fail Refusal.ends_too_soon }
 
@@ -31,6 +34,7 @@ fn retime(edit boundary: Millis?, edge: Edge) {
 
 // Adds `offset` to every measured time in an annotation, from its start to its end.
 pub fn shift(track: Track, target: Place, offset: Int, is_alone: Bool) -> Track {
+  claim if succeeds { same_labels(track, result) }
   claim if succeeds { only_shifts(track.boundaries, result.boundaries, offset) }
 
   if target.tier == :translation { fail Refusal.follows_utterance }
@@ -73,33 +77,38 @@ spec fn only_shifts(before: [Millis?], after: [Millis?], offset: Int) -> Bool {
 // Gives `target` and its dependents their own copy of its start, its end or both, just inside the
 // boundary that they shared with its neighbor or its parent.
 fn detach(edit track: Track, target: Place, at_start: Bool, at_end: Bool) {
+  claim same_labels(old track, track)
   claim adds_no_time(old track.boundaries, track.boundaries)
 
   if at_start {
-    start = track.at(target).start
-    boundaries.insert(edit track, start + 1, [track.boundaries[start]])
-    for tier in target.tier.with_dependents() {
-      for edit each in track.on(tier) {
-        if each.start == start { each.start = start + 1 }
-      }
-    }
+    detach_start(edit track, target.tier, track.at(target).start)
   }
 
-  if at_end {
-    end = track.at(target).end
-    boundaries.insert(edit track, end, [track.boundaries[end]])
-    for tier in target.tier.with_dependents() {
-      for edit each in track.on(tier) {
-        if each.end == end + 1 { each.end = end }
-      }
-    }
-  }
-
+  if at_end { detach_end(edit track, target.tier, track.at(target).end) }
   boundaries.drop_unused(edit track)
+}
+
+fn detach_start(edit track: Track, top: Tier, start: Size) {
+  boundaries.insert(edit track, start + 1, [track.boundaries[start]])
+  for tier in Tier.all {
+    if tier.follows(top) and track.on(tier).find_where(each => each.start == start) is some(at) {
+      track.on(tier)[at].start = start + 1
+    }
+  }
+}
+
+fn detach_end(edit track: Track, top: Tier, end: Size) {
+  boundaries.insert(edit track, end, [track.boundaries[end]])
+  for tier in Tier.all {
+    if tier.follows(top) and track.on(tier).find_where(each => each.end == end + 1) is some(at) {
+      track.on(tier)[at].end = end
+    }
+  }
 }
 
 // `before` and `after` differ only in their times.
 fn settled(before: Track, after: Track) -> Track {
+  claim if succeeds { same_labels(after, result) }
   claim if succeeds { adds_no_time(after.boundaries, result.boundaries) }
 
   var edited = copy after

@@ -1,5 +1,7 @@
 // Splitting an annotation in two.
 import ./boundaries
+import ./labels { same_labels, same_writing, without_spaces, writing, writing_is_local }
+import ./layers { is_layered }
 import ./refusals { Refusal, name }
 import ./times { Millis }
 import ./tracks { Annotation, Place, Tier, Track }
@@ -12,9 +14,10 @@ pub type Cut =
 // The first half keeps the label and any translation. `tail` is the end of the label, which goes to
 // the second half.
 pub fn split(track: Track, target: Place, cut: Cut, tail: Str) -> Track {
+  claim if succeeds { same_writing(track, result) }
+
   if target.tier == :translation { fail Refusal.follows_utterance }
-  head =
-    track.at(target).label.strip_suffix(tail) else fail Refusal.not_the_tail(name(track, target))
+  head = head_of(track.at(target).label, tail) else fail Refusal.not_the_tail(name(track, target))
 
   var edited = copy track
   boundary = find_or_make_boundary(edit edited, target, cut)
@@ -22,41 +25,64 @@ pub fn split(track: Track, target: Place, cut: Cut, tail: Str) -> Track {
     fail Refusal.cut_outside(name(track, target))
   }
 
-  for tier in target.tier.with_dependents() {
-    place = running_across(edited, tier, boundary) else continue
-    if tier == target.tier {
-      cut_in_two(
-        edit edited,
-        place,
-        boundary,
-        if tail.is_empty() { head } else { head.trim_end() },
-        tail,
-      )
-    } else if tier == :translation {
-      edited.at(place).end = boundary
-    } else if edited.at(place).label.is_empty() {
-      cut_in_two(edit edited, place, boundary, "", "")
-    } else {
-      fail Refusal.cuts_through(name(track, place))
+  cut_in_two(edit edited.on(target.tier), target.index, boundary, head, tail)
+  if target.tier == :utterance {
+    if running_across(edited.on(:translation), boundary) is some(index) {
+      edited.on(:translation)[index].end = boundary
     }
+
+    cut_child(edit edited, :word, boundary, track)
   }
 
+  if target.tier != :sound { cut_child(edit edited, :sound, boundary, track) }
   edited
 }
 
-fn running_across(track: Track, tier: Tier, boundary: Size) -> Place? {
-  place = try boundaries.covering(track, tier, boundary)
-  if boundary < track.at(place).end { place } else { none }
+// Returns what's left of `label` without `tail`, or the space before it.
+fn head_of(label: Str, tail: Str) -> Str? {
+  claim if result is some(head) {
+    without_spaces(head) + without_spaces(tail) == without_spaces(label)
+  }
+
+  if tail.is_empty() { return label }
+  rest = try label.strip_suffix(tail)
+  head = rest.trim_end()
+  prove rest.bytes == head.bytes + rest.bytes[head.size..]
+  prove every byte in rest.bytes[head.size..] { byte.is_space() }
+  head
 }
 
-fn cut_in_two(edit track: Track, place: Place, boundary: Size, head: Str, tail: Str) {
-  second = Annotation { start: boundary, end: track.at(place).end, label: tail }
-  track.at(place).end = boundary
-  track.at(place).label = head
-  track.on(place.tier).insert(place.index + 1, second)
+// Cuts the annotation on `tier` that runs across the split, if there is one and it has no label.
+fn cut_child(edit track: Track, tier: Tier, boundary: Size, original: Track) {
+  claim same_writing(old track, track)
+
+  index = running_across(track.on(tier), boundary) else return
+  if not track.on(tier)[index].label.is_empty() {
+    fail Refusal.cuts_through(name(original, Place { tier, index }))
+  }
+
+  cut_in_two(edit track.on(tier), index, boundary, "", "")
+}
+
+fn running_across(tier: [Annotation], boundary: Size) -> Size? {
+  tier.find_where(each => each.start < boundary < each.end)
+}
+
+fn cut_in_two(edit tier: List<Annotation>, index: Size, boundary: Size, head: Str, tail: Str) {
+  claim if without_spaces(head) + without_spaces(tail) == without_spaces((old tier)[index].label) {
+    writing(tier) == writing(old tier)
+  }
+
+  first = Annotation { start: tier[index].start, end: boundary, label: head }
+  second = Annotation { start: boundary, end: tier[index].end, label: tail }
+  proof writing_is_local(tier, index, index + 1, [first, second])
+  tier = tier[..index] + [first, second] + tier[index + 1..]
 }
 
 fn find_or_make_boundary(edit track: Track, target: Place, cut: Cut) -> Size {
+  claim if is_layered(old track) { is_layered(track) }
+  claim same_labels(old track, track)
+
   start = track.at(target).start
   end = track.at(target).end
   match cut {

@@ -48,12 +48,13 @@ pub table Tier.parts(self) -> Tier? {
   :sound or :translation => none
 }
 
-// This tier, and those whose annotations have to follow its own.
-pub table Tier.with_dependents(self) -> List<Tier> {
-  :utterance   => [:utterance, :word, :sound, :translation]
-  :word        => [:word, :sound]
-  :sound       => [:sound]
-  :translation => [:translation]
+// Says whether an edit on the tier `edited` carries over to this one.
+pub table Tier.follows(self, edited: Tier) -> Bool {
+  _               | :utterance   => true
+  :word or :sound | :word        => true
+  :sound          | :sound       => true
+  :translation    | :translation => true
+  _               | _            => false
 }
 
 // Where an annotation is kept in its track.
