@@ -1,14 +1,21 @@
 // Edits that make new annotations.
 import ./boundaries
 import ./labels { keeps_labels }
+import ./layers { is_layered, is_valid }
 import ./refusals { Refusal, name }
-import ./times { Millis }
+import ./times { Millis, adds_no_time }
 import ./tracks { Annotation, Place, Tier, Track }
 
 fn parts_tier(parent: Place) -> Tier { parent.tier.parts() else fail Refusal.no_parts(parent.tier) }
 
 // Adds an annotation with measured times inside `parent`, or an utterance if there's no parent.
 pub fn add(track: Track, parent: Place?, start: Millis, end: Millis, label: Str) -> Track {
+  proved require is_valid(track)
+  claim if succeeds { is_valid(result) }
+  claim if succeeds {
+    adds_no_time(track.boundaries + [start, end], result.boundaries)
+  }
+
   claim if succeeds { keeps_labels(track, result, "") }
 
   if end <= start { fail Refusal.ends_too_soon }
@@ -29,6 +36,15 @@ pub fn add(track: Track, parent: Place?, start: Millis, end: Millis, label: Str)
 
 // Returns the one slot inside `parent` that `time` could be in and that's empty on `tier`.
 fn free_slot(track: Track, parent: Place?, tier: Tier, time: Millis) -> Size {
+  proved require is_layered(track)
+  claim if succeeds {
+    every each in track.on(tier) { each.end < result or result <= each.start }
+  }
+
+  claim if succeeds and parent is some(place) {
+    track.at(place).start < result <= track.at(place).end
+  }
+
   var (first, last) = boundaries.slots_for(track, time)
   if parent is some(place) {
     first = max(first, track.at(place).start + 1)
@@ -62,6 +78,9 @@ fn obstacle(track: Track, parent: Place?, tier: Tier, index: Int) -> Refusal {
 
 // Fills an empty parent with a part for each label. The boundaries between them have only an order.
 pub fn divide(track: Track, parent: Place, part_labels: [Text]) -> Track {
+  proved require is_valid(track)
+  claim if succeeds { is_valid(result) }
+  claim if succeeds { adds_no_time(track.boundaries, result.boundaries) }
   claim if succeeds { keeps_labels(track, result, "") }
   require not part_labels.is_empty()
 
@@ -83,6 +102,9 @@ pub fn divide(track: Track, parent: Place, part_labels: [Text]) -> Track {
 }
 
 pub fn translate(track: Track, utterance: Place, label: Str) -> Track {
+  proved require is_valid(track)
+  claim if succeeds { is_valid(result) }
+  claim if succeeds { result.boundaries == track.boundaries }
   claim if succeeds { keeps_labels(track, result, "") }
 
   if utterance.tier != :utterance { fail Refusal.not_an_utterance }

@@ -2,7 +2,7 @@
 //
 // A *slot* is where a new boundary could go: slot 3 is between boundaries 2 and 3.
 import ./labels { labels_on, same_labels }
-import ./layers { is_layered }
+import ./layers { is_layered, never_overlap, times_rise }
 import ./times { Millis, adds_no_time }
 import ./tracks { Annotation, Place, Tier, Track }
 
@@ -55,6 +55,12 @@ pub spec fn pushed(position: Int, slot: Int, count: Int) -> Int {
 
 // Makes `first` stand for all the boundaries up to `last`.
 fn merge(edit track: Track, first: Size, last: Size) {
+  proved require is_layered(track) and first < last < track.boundaries.size
+  proved require every tier in track.tiers {
+    every each in tier { each.start < first or last < each.end }
+  }
+
+  claim is_layered(track)
   claim same_labels(old track, track)
 
   renumber(edit track, at => if at <= last { min(at, first) } else { at - (last - first) })
@@ -62,13 +68,24 @@ fn merge(edit track: Track, first: Size, last: Size) {
 }
 
 pub fn drop_unused(edit track: Track) {
+  claim if is_layered(old track) { is_layered(track) }
+  claim if times_rise(old track.boundaries) { times_rise(track.boundaries) }
   claim same_labels(old track, track)
   claim adds_no_time(old track.boundaries, track.boundaries)
 
   var kept = List<Millis?>(), new_positions = List<Size>()
-  for at, is_used in track.boundaries_in_use() {
+  is_used = track.boundaries_in_use()
+  for at, boundary in track.boundaries {
+    invariant new_positions.size == at
+    invariant every done in 0..at { new_positions[done] + Int(is_used[done]) <= kept.size }
+    invariant every later in 0..at {
+      every earlier in 0..later {
+        new_positions[earlier] + Int(is_used[earlier]) <= new_positions[later]
+      }
+    }
+
     new_positions.push(kept.size)
-    if is_used { kept.push(track.boundaries[at]) }
+    if is_used[at] { kept.push(boundary) }
   }
 
   renumber(edit track, at => new_positions[at])
@@ -79,6 +96,12 @@ pub fn drop_unused(edit track: Track) {
 pub data Clash { first: Size, second: Size }
 
 fn find_clash(table: [Millis?]) -> Clash? {
+  claim if result is some(clash) {
+    clash.first < clash.second < table.size
+  } else {
+    times_rise(table)
+  }
+
   var previous: (Size, Millis)? = none
   for at, boundary in table {
     time = boundary else continue
@@ -96,11 +119,16 @@ fn find_clash(table: [Millis?]) -> Clash? {
 // touch share a boundary. Returns a clash if times have crossed, or an annotation has no room left.
 // Its positions are those that the boundaries had before this call.
 pub fn settle(edit track: Track) -> Clash? {
+  proved require is_layered(track)
+  claim is_layered(track)
+  claim if result is none { times_rise(track.boundaries) }
   claim same_labels(old track, track)
   claim adds_no_time(old track.boundaries, track.boundaries)
 
   size_before = track.boundaries.size
   loop {
+    invariant is_layered(track)
+
     clash = try find_clash(track.boundaries)
     is_tie = track.boundaries[clash.first] == track.boundaries[clash.second]
     has_annotation = track.tiers.any(tier => {
@@ -126,6 +154,10 @@ pub fn slots_for(track: Track, time: Millis) -> (Size, Size) {
 
 // Returns the annotation on `tier` that runs across `slot`.
 pub fn covering(track: Track, tier: Tier, slot: Size) -> Place? {
+  claim if never_overlap(track.on(tier), track.boundaries.size) and result is none {
+    every each in track.on(tier) { each.end < slot or slot <= each.start }
+  }
+
   index = track.on(tier).partition_point(each => each.end < slot)
   if (try track.on(tier).get(index)).start < slot { Place { tier, index } } else { none }
 }

@@ -1,11 +1,16 @@
 // Joining an annotation to the next one.
 import ./boundaries
 import ./labels { same_writing, without_spaces, writing, writing_is_local }
+import ./layers { in_order, is_layered, is_valid }
 import ./refusals { Refusal, name }
+import ./times { adds_no_time }
 import ./tracks { Annotation, Place, Track }
 
 // The result takes in any pause between the two, and has the labels and the children of both.
 pub fn join(track: Track, first: Place) -> Track {
+  proved require is_valid(track)
+  claim if succeeds { is_valid(result) }
+  claim if succeeds { adds_no_time(track.boundaries, result.boundaries) }
   claim if succeeds { same_writing(track, result) }
 
   if first.tier == :translation { fail Refusal.follows_utterance }
@@ -18,15 +23,39 @@ pub fn join(track: Track, first: Place) -> Track {
 
   start = track.at(first).start
   end = track.at(second).end
+  proof if track.parent_of(first) is some(parent) {
+    prove track.at(parent).contains(track.at(first)) and track.at(parent).contains(track.at(second))
+  }
+
   var edited = copy track
   fuse(edit edited.on(first.tier), start, end, first.tier == :utterance)
   if first.tier == :utterance { fuse(edit edited.on(:translation), start, end, true) }
+  prove is_layered(edited)
   boundaries.drop_unused(edit edited)
   edited
 }
 
 // If `tier` has any annotations from `start` to `end`, replaces them with one that fills that span.
 fn fuse(edit tier: List<Annotation>, start: Size, end: Size, is_spaced: Bool) {
+  proved require start < end and in_order(tier)
+  proved require every each in tier {
+    not (each.start < start < each.end or each.start < end < each.end)
+  }
+
+  claim in_order(tier)
+  claim every each in tier {
+    (each.start == start and each.end == end)
+      or ((old tier).has(each) and (each.end <= start or end <= each.start))
+  }
+
+  claim every each in old tier {
+    if start <= each.start and each.end <= end {
+      any whole in tier { whole.start == start and whole.end == end }
+    } else {
+      tier.has(each)
+    }
+  }
+
   claim writing(tier) == writing(old tier)
 
   first = tier.partition_point(each => each.start < start)

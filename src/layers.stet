@@ -15,10 +15,14 @@ pub spec fn times_rise(boundaries: [Millis?]) -> Bool {
 }
 
 // Each annotation ends after it starts, and no later than any of those after it starts.
-pub spec fn never_overlap(tier: [Annotation], boundary_count: Int) -> Bool {
-  (every each in tier { each.start < each.end < boundary_count }) and every later in 0..tier.size {
+pub spec fn in_order(tier: [Annotation]) -> Bool {
+  (every each in tier { each.start < each.end }) and every later in 0..tier.size {
     every earlier in 0..later { tier[earlier].end <= tier[later].start }
   }
+}
+
+pub spec fn never_overlap(tier: [Annotation], boundary_count: Int) -> Bool {
+  in_order(tier) and every each in tier { each.end < boundary_count }
 }
 
 pub spec fn stay_inside(children: [Annotation], parents: [Annotation]) -> Bool {

@@ -1,15 +1,18 @@
 // Edits that change times. None of them changes the order of annotations, or any label.
 import ./boundaries { Clash }
-import ./labels { same_labels }
+import ./labels { labels_on, same_labels }
+import ./layers { is_layered, is_valid }
 import ./refusals { Refusal, name }
 import ./times { Millis, adds_no_time }
-import ./tracks { Place, Tier, Track }
+import ./tracks { Annotation, Place, Tier, Track }
 
 // What's to become of an annotation's start or end.
 pub type Edge = stays | goes_to(Millis) | loses_its_time
 
 // Whatever shares a boundary moves with it. If `is_alone`, only the annotation's own dependents do.
 pub fn move_edges(track: Track, target: Place, start: Edge, end: Edge, is_alone: Bool) -> Track {
+  proved require is_valid(track)
+  claim if succeeds { is_valid(result) }
   claim if succeeds { same_labels(track, result) }
 
   if target.tier == :translation { fail Refusal.follows_utterance }
@@ -34,6 +37,8 @@ fn retime(edit boundary: Millis?, edge: Edge) {
 
 // Adds `offset` to every measured time in an annotation, from its start to its end.
 pub fn shift(track: Track, target: Place, offset: Int, is_alone: Bool) -> Track {
+  proved require is_valid(track)
+  claim if succeeds { is_valid(result) }
   claim if succeeds { same_labels(track, result) }
   claim if succeeds { only_shifts(track.boundaries, result.boundaries, offset) }
 
@@ -77,6 +82,8 @@ spec fn only_shifts(before: [Millis?], after: [Millis?], offset: Int) -> Bool {
 // Gives `target` and its dependents their own copy of its start, its end or both, just inside the
 // boundary that they shared with its neighbor or its parent.
 fn detach(edit track: Track, target: Place, at_start: Bool, at_end: Bool) {
+  proved require is_layered(track) and target.tier != :translation
+  claim is_layered(track)
   claim same_labels(old track, track)
   claim adds_no_time(old track.boundaries, track.boundaries)
 
@@ -89,25 +96,51 @@ fn detach(edit track: Track, target: Place, at_start: Bool, at_end: Bool) {
 }
 
 fn detach_start(edit track: Track, top: Tier, start: Size) {
+  proved require is_layered(track) and top != :translation
+  claim is_layered(track)
+
   boundaries.insert(edit track, start + 1, [track.boundaries[start]])
   for tier in Tier.all {
-    if tier.follows(top) and track.on(tier).find_where(each => each.start == start) is some(at) {
-      track.on(tier)[at].start = start + 1
-    }
+    if tier.follows(top) { replace_start(edit track.on(tier), start, start + 1) }
   }
 }
 
 fn detach_end(edit track: Track, top: Tier, end: Size) {
+  proved require is_layered(track) and top != :translation
+  claim is_layered(track)
+
   boundaries.insert(edit track, end, [track.boundaries[end]])
   for tier in Tier.all {
-    if tier.follows(top) and track.on(tier).find_where(each => each.end == end + 1) is some(at) {
-      track.on(tier)[at].end = end
-    }
+    if tier.follows(top) { replace_end(edit track.on(tier), end + 1, end) }
+  }
+}
+
+fn replace_start(edit tier: List<Annotation>, from: Size, to: Size) {
+  claim tier.size == old tier.size and labels_on(tier) == labels_on(old tier)
+  claim every at, each in old tier {
+    tier[at].end == each.end and tier[at].start == if each.start == from { to } else { each.start }
+  }
+
+  for edit each in tier {
+    if each.start == from { each.start = to }
+  }
+}
+
+fn replace_end(edit tier: List<Annotation>, from: Size, to: Size) {
+  claim tier.size == old tier.size and labels_on(tier) == labels_on(old tier)
+  claim every at, each in old tier {
+    tier[at].start == each.start and tier[at].end == if each.end == from { to } else { each.end }
+  }
+
+  for edit each in tier {
+    if each.end == from { each.end = to }
   }
 }
 
 // `before` and `after` differ only in their times.
 fn settled(before: Track, after: Track) -> Track {
+  proved require is_layered(after)
+  claim if succeeds { is_valid(result) }
   claim if succeeds { same_labels(after, result) }
   claim if succeeds { adds_no_time(after.boundaries, result.boundaries) }
 

@@ -1,11 +1,16 @@
 // Edits that could take a label away, and so are refused if they would.
 import ./boundaries
 import ./labels { keeps_labels, uses_of }
+import ./layers { is_valid }
 import ./refusals { Refusal, name }
+import ./times { adds_no_time }
 import ./tracks { Annotation, Place, Tier, Track }
 
 // A label is only replaced by someone who spells it out, as `was`.
 pub fn relabel(track: Track, target: Place, label: Str, was: Str) -> Track {
+  proved require is_valid(track)
+  claim if succeeds { is_valid(result) }
+  claim if succeeds { result.boundaries == track.boundaries }
   claim if succeeds { keeps_labels(track, result, was) }
 
   current = track.at(target).label
@@ -21,6 +26,9 @@ pub fn relabel(track: Track, target: Place, label: Str, was: Str) -> Track {
 
 // Removes an annotation and all that depends on it, which leaves a pause.
 pub fn remove(track: Track, target: Place) -> Track {
+  proved require is_valid(track)
+  claim if succeeds { adds_no_time(track.boundaries, result.boundaries) }
+  claim if succeeds { is_valid(result) }
   claim if succeeds { keeps_labels(track, result, "") }
 
   doomed = track.at(target)

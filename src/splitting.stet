@@ -1,7 +1,7 @@
 // Splitting an annotation in two.
 import ./boundaries
 import ./labels { same_labels, same_writing, without_spaces, writing, writing_is_local }
-import ./layers { is_layered }
+import ./layers { in_order, is_layered, is_valid }
 import ./refusals { Refusal, name }
 import ./times { Millis }
 import ./tracks { Annotation, Place, Tier, Track }
@@ -14,6 +14,8 @@ pub type Cut =
 // The first half keeps the label and any translation. `tail` is the end of the label, which goes to
 // the second half.
 pub fn split(track: Track, target: Place, cut: Cut, tail: Str) -> Track {
+  proved require is_valid(track)
+  claim if succeeds { is_valid(result) }
   claim if succeeds { same_writing(track, result) }
 
   if target.tier == :translation { fail Refusal.follows_utterance }
@@ -54,6 +56,10 @@ fn head_of(label: Str, tail: Str) -> Str? {
 
 // Cuts the annotation on `tier` that runs across the split, if there is one and it has no label.
 fn cut_child(edit track: Track, tier: Tier, boundary: Size, original: Track) {
+  proved require in_order(track.on(tier))
+  claim if succeeds { is_cut((old track).on(tier), track.on(tier), boundary) }
+  claim track.boundaries == (old track).boundaries
+  claim every other: Tier { other == tier or track.on(other) == (old track).on(other) }
   claim same_writing(old track, track)
 
   index = running_across(track.on(tier), boundary) else return
@@ -64,11 +70,35 @@ fn cut_child(edit track: Track, tier: Tier, boundary: Size, original: Track) {
   cut_in_two(edit track.on(tier), index, boundary, "", "")
 }
 
+// `after` is `before`, with whatever ran across `boundary` now in two pieces.
+spec fn is_cut(before: [Annotation], after: [Annotation], boundary: Int) -> Bool {
+  in_order(after)
+    and (every piece in after {
+      (piece.end <= boundary or boundary <= piece.start)
+        and any whole in before { whole.start <= piece.start and piece.end <= whole.end }
+    })
+    and every whole in before {
+      if whole.start < boundary < whole.end {
+        has_span(after, whole.start, boundary) and has_span(after, boundary, whole.end)
+      } else {
+        has_span(after, whole.start, whole.end)
+      }
+    }
+}
+
+spec fn has_span(tier: [Annotation], start: Int, end: Int) -> Bool {
+  any each in tier { each.start == start and each.end == end }
+}
+
 fn running_across(tier: [Annotation], boundary: Size) -> Size? {
   tier.find_where(each => each.start < boundary < each.end)
 }
 
 fn cut_in_two(edit tier: List<Annotation>, index: Size, boundary: Size, head: Str, tail: Str) {
+  proved require in_order(tier)
+    and index < tier.size
+    and tier[index].start < boundary < tier[index].end
+  claim is_cut(old tier, tier, boundary)
   claim if without_spaces(head) + without_spaces(tail) == without_spaces((old tier)[index].label) {
     writing(tier) == writing(old tier)
   }
@@ -80,7 +110,8 @@ fn cut_in_two(edit tier: List<Annotation>, index: Size, boundary: Size, head: St
 }
 
 fn find_or_make_boundary(edit track: Track, target: Place, cut: Cut) -> Size {
-  claim if is_layered(old track) { is_layered(track) }
+  proved require is_valid(track)
+  claim is_valid(track)
   claim same_labels(old track, track)
 
   start = track.at(target).start

@@ -22,6 +22,13 @@ pub fn Annotation.contains(self, other: Annotation) -> Bool {
 
 // Says for each boundary whether an annotation starts or ends there.
 pub fn Track.boundaries_in_use(self) -> List<Bool> {
+  claim result.size == @boundaries.size
+  claim every tier in @tiers {
+    every each in tier {
+      result.get(each.start) == true and result.get(each.end) == true
+    }
+  }
+
   var is_used = List.filled(@boundaries.size, false)
   for annotations in @tiers {
     for each in annotations {
@@ -80,6 +87,8 @@ pub fn Track.parts_of(self, parent: Place) -> List<Place> {
 }
 
 pub fn Track.parent_of(self, child: Place) -> Place? {
+  claim (result is none) == (child.tier == :utterance)
+
   tier = try child.tier.parent()
   Place { tier, index: @on(tier).partition_point(each => each.end < @at(child).end) }
 }
