@@ -48,7 +48,14 @@ pub fn Interview.track_of(self, code: Str) -> read Track { @tracks[@find_speaker
 // ## Edits
 
 pub fn Interview.apply(edit self, address: Address, change: Edit) {
-  claim if fails { identical(self, old self) }
+  // One track is replaced by what the edit makes of it, so the edit's claims hold of the interview.
+  claim @tracks.size == (old @tracks).size
+  claim every at, was in old @tracks {
+    @tracks[at] == was
+      or (succeeds
+        and was.speaker == address.speaker
+        and @tracks[at] == edits.apply(was, address.find_in(was), change))
+  }
 
   at = @find_speaker(address.speaker)
   edited = edits.apply(@tracks[at], address.find_in(@tracks[at]), change)
@@ -77,6 +84,8 @@ pub Unreadable is Shown {
 }
 
 pub fn Interview.encode(self) -> List<u8> {
+  claim unwrap(result) == wire.encode(@tracks)
+
   var file = copy signature.bytes
   file.push(version)
   file.append(wire.encode(@tracks))
@@ -85,6 +94,10 @@ pub fn Interview.encode(self) -> List<u8> {
 }
 
 pub fn decode(file: [u8]) -> Interview {
+  claim every saved: Interview {
+    if succeeds and file == saved.encode() { result.tracks == saved.tracks }
+  }
+
   body = unwrap(file)
   found = wire.decode(body) catch e {
     fail Unreadable.damaged(match e {

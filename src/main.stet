@@ -14,6 +14,9 @@ import ./refusals
 import ./splitting { Cut }
 import ./storage
 
+// A file is only ever written whole, by the calls that replace it in one step or not at all.
+claim never uses files except [files.read, io.update, io.save_new]
+
 // Edits the annotations of an interview, and keeps every tier valid.
 //
 // ANN:3 is the address of speaker ANN's third utterance, ANN:3.2 of its second word, ANN:3.2.1 of
