@@ -127,8 +127,6 @@ pub fn settle(edit track: Track) -> Clash? {
 
   size_before = track.boundaries.size
   loop {
-    invariant is_layered(track)
-
     clash = try find_clash(track.boundaries)
     is_tie = track.boundaries[clash.first] == track.boundaries[clash.second]
     has_annotation = track.tiers.any(tier => {

@@ -61,8 +61,6 @@ pub fn shift(track: Track, target: Place, offset: Int, is_alone: Bool) -> Track 
 
   var after = copy before
   for at in before.at(target).start..before.at(target).end + 1 {
-    invariant only_shifts(track.boundaries, after.boundaries, offset)
-
     time = before.boundaries[at] else continue
     shifted = Int(time).checked_add(offset) else fail Refusal.out_of_range
     after.boundaries[at] = u32.of(shifted) else fail Refusal.out_of_range

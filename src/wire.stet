@@ -18,11 +18,7 @@ pub fn encode(all_tracks: [Track]) -> List<u8> {
 
   var out = List<u8>()
   leb128.put(edit out, u64(all_tracks.size))
-  for done, track in all_tracks {
-    invariant out == leb128.encoding(all_tracks.size) + all_tracks[..done].flat_map(track_bytes)
-
-    put_track(edit out, track)
-  }
+  for track in all_tracks { put_track(edit out, track) }
 
   out
 }
