@@ -48,7 +48,8 @@ test "an estimate doesn't choose between two pauses" {
   }
 
   expect refusal(() => add_in(track, "1", 1, 2))
-    == `it isn't known whether 0.001 is before or after the unmeasured start of A:1.1 "um"`
+    == `it isn't known whether 0.001 is before or after the start of A:1.1 "um", `
+      + "so measure that first with move --start"
 }
 
 test "an empty span, or one inside a sound, is refused" {

@@ -61,6 +61,10 @@ test "a file that's missing or isn't a tier file is refused" with scenarios {
     stops("nothing {command}", 3, "nothing: no such file or folder")
     write_file("talk", "<?xml")
     stops("talk {command}", 3, "talk: it isn't a tier file")
+    write_file("talk", "TIER\u{2}")
+    stops("talk {command}", 3, "talk: it's in version 2 of the format, and only version 1 is known")
+    write_file("talk", samples.file_of([ann()])[..40])
+    stops("talk {command}", 3, "talk: it's damaged: its checksum is wrong")
   })
 }
 
@@ -123,7 +127,8 @@ test "split takes a time, a part or neither" with scenarios {
     stops(
       "talk split ANN:1 --at 1.3",
       1,
-      `refused: it isn't known whether 1.300 is before or after the unmeasured end of ANN:1.1 "the"`,
+      `refused: it isn't known whether 1.300 is before or after the end of ANN:1.1 "the", `
+        + "so measure that first with move --end",
     )
     prints("talk split ANN:1 --before 2 --tail cat", [
       "ANN:1|utterance|1.000|~1.300|the",

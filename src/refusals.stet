@@ -49,13 +49,14 @@ pub Refusal is Shown {
       :overlaps(other) => "it would overlap {other}"
       :leaves_parent(parent) => "it wouldn't be inside {parent}"
       :order_unknown(time, edge_name, owner) => {
-        "it isn't known whether {seconds(time)} is before or after the unmeasured {edge_name} of {owner}"
+        "it isn't known whether {seconds(time)} is before or after the {edge_name} of {owner}, "
+          + "so measure that first with move --{edge_name}"
       }
       :not_an_annotation =>
         "this edit needs an annotation's address, such as ANN:3, and not just a speaker's"
       :not_an_utterance => "only an utterance can have a translation"
       :translated(other) =>
-        "it would discard the translation {other}, which the label command can correct"
+        "there's already a translation, {other}, which the label command can correct"
       :discards(lost) => "it would discard {listed(lost)}"
       :replaces(target) =>
         "it would discard the label of {target} (to correct a label, give the old one with --was)"
