@@ -12,3 +12,20 @@
 4. Nobody's label is discarded. An edit that would discard one is refused, with the label named.
 5. An edit that's refused or interrupted leaves the file as it was, and two edits at once don't undo each other.
 6. What's saved reads back the same, and a damaged file is refused rather than edited.
+
+## Other rules
+- Children needn't fill their parent. What they leave is a pause.
+- Annotations that come to touch share one boundary from then on, until `move --alone` parts them.
+- A move never changes the order of annotations, or an annotation's parent or speaker. It's refused rather than squeeze out or clip another annotation, even one with no label.
+- A measured time that's shifted by `--by` still counts as measured. An annotation with no measured time can't be shifted.
+- An estimate never decides anything. If the time for `add` or `split --at` could be on either side of an unmeasured boundary, and it matters which, the edit is refused.
+- Estimates spread unmeasured boundaries evenly between the speaker's nearest measured ones, rounding down.
+- A split is refused if it would cut through a labeled word or sound. It cuts an unlabeled one in two.
+- A join takes in the pause between the two. It puts a space between utterances' labels and between translations, but none between words' or sounds'.
+- A boundary that no annotation uses any more leaves the table, even if it was measured.
+- An utterance has at most one translation, which can't be split, joined or moved by itself.
+- A parent's label isn't compared with its children's, or changed when theirs are.
+- A refusal names up to 50 labels, and counts the rest.
+- A label that's typed has to be UTF-8 with no control characters. One that another program saved with them is kept, and shown with escapes such as `\x09`.
+- `find` matches whole labels. Case matters, but not whether an accent was typed as a separate character. It lists by speaker and then in order, and succeeds even if it finds nothing.
+- The latest time that a file can hold is 4294967.295 seconds, or about 49 days.
