@@ -52,6 +52,32 @@ fn any_edit(edit rng: Rng, track: Track, target: Place?) -> Edit {
   }
 }
 
+// Random edits seldom build all three levels, so most runs start with them, and with some pauses.
+fn starting_track(edit rng: Rng) -> Track {
+  var track = Track { speaker: "A" }
+  if rng.below(5) == 0 { return track }
+
+  for start in 0..48 by 16 { track = apply(track, none, stretch(edit rng, start, 16)) }
+  for (parents, length) in [(Tier.utterance, 8), (Tier.word, 2)] {
+    for index in 0..track.on(parents).size {
+      parent = Place { tier: parents, index }
+      span = item_at(track, parent)
+      for start in span.start..span.end by length {
+        if rng.below(6) == 0 { continue }
+        track = apply(track, parent, stretch(edit rng, start, min(length, span.end - start)))
+      }
+    }
+  }
+
+  track
+}
+
+// Adds an annotation of this length, or now and then a little shorter.
+fn stretch(edit rng: Rng, start: Int, length: Int) -> Edit {
+  pause = if length > 1 and rng.below(3) == 0 { 1 } else { 0 }
+  :add(u32(start), u32(start + length - pause), any_label(edit rng))
+}
+
 fn item_at(track: Track, place: Place) -> Item {
   each = track.at(place)
   start = track.boundaries[each.start] else panic("it's measured")
@@ -67,7 +93,8 @@ fn items_of(track: Track) -> List<Item> {
 }
 
 test "with measured times, the same edits are made and refused as in the model" (seed: u64) {
-  var rng = random.new(seed), track = Track { speaker: "A" }
+  var rng = random.new(seed)
+  var track = starting_track(edit rng)
   for _ in 0..150 {
     target = any_target(edit rng, track)
     change = measured_edit(edit rng, track, target)
@@ -107,7 +134,8 @@ fn allowed_times(before: Track, change: Edit) -> List<Int> {
 test "with unmeasured boundaries too, no edit breaks a tier, loses writing or invents a time" (
   seed: u64,
 ) {
-  var rng = random.new(seed), track = Track { speaker: "A" }
+  var rng = random.new(seed)
+  var track = starting_track(edit rng)
   for _ in 0..150 {
     target = any_target(edit rng, track)
     change = any_edit(edit rng, track, target)
