@@ -18,7 +18,8 @@
 - Annotations that come to touch share one boundary from then on, until `move --alone` parts them.
 - A move never changes the order of annotations, or an annotation's parent or speaker. It's refused rather than squeeze out or clip another annotation, even one with no label.
 - A measured time that's shifted by `--by` still counts as measured. An annotation with no measured time can't be shifted.
-- An estimate never decides anything. If the time for `add` or `split --at` could be on either side of an unmeasured boundary, and it matters which, the edit is refused.
+- An estimate never decides anything. If the time for `add` or `split --at` could be on either side of an unmeasured boundary, and it matters which, the edit is refused. A side doesn't count if it's outside the parent or the annotation that's split, or if the new annotation couldn't fit there.
+- An unmeasured boundary that an edit catches between two equal measured times can only be at that time, so it becomes one boundary with them.
 - Estimates spread unmeasured boundaries evenly between the speaker's nearest measured ones, rounding down.
 - A split is refused if it would cut through a labeled word or sound. It cuts an unlabeled one in two.
 - A join takes in the pause between the two. It puts a space between utterances' labels and between translations, but none between words' or sounds'.

@@ -21,7 +21,7 @@ pub fn add(track: Track, parent: Place?, start: Millis, end: Millis, label: Str)
   if end <= start { fail Refusal.ends_too_soon }
 
   tier = if parent is some(place) { parts_tier(place) } else { Tier.utterance }
-  slot = free_slot(track, parent, tier, start)
+  slot = free_slot(track, parent, tier, start, end)
   index = track.on(tier).partition_point(each => each.end < slot)
 
   var edited = copy track
@@ -34,8 +34,8 @@ pub fn add(track: Track, parent: Place?, start: Millis, end: Millis, label: Str)
   edited
 }
 
-// Returns the one slot inside `parent` that `time` could be in and that's empty on `tier`.
-fn free_slot(track: Track, parent: Place?, tier: Tier, time: Millis) -> Size {
+// Returns the one slot inside `parent` that the two times could be in and that's empty on `tier`.
+fn free_slot(track: Track, parent: Place?, tier: Tier, start: Millis, end: Millis) -> Size {
   proved require is_layered(track)
   claim if succeeds {
     every each in track.on(tier) { each.end < result or result <= each.start }
@@ -45,7 +45,11 @@ fn free_slot(track: Track, parent: Place?, tier: Tier, time: Millis) -> Size {
     track.at(place).start < result <= track.at(place).end
   }
 
-  var (first, last) = boundaries.slots_for(track, time)
+  var (first, last) = boundaries.slots_for(track, start)
+
+  // An annotation that reaches a measured boundary leaves no room for a sibling on that side.
+  has_to_be_first = first > 0 and track.boundaries[first - 1] == start
+  has_to_be_last = track.boundaries.get(last) is some(some(next)) and next <= end
   if parent is some(place) {
     first = max(first, track.at(place).start + 1)
     last = min(last, track.at(place).end)
@@ -56,8 +60,8 @@ fn free_slot(track: Track, parent: Place?, tier: Tier, time: Millis) -> Size {
   for slot in first..=last {
     if boundaries.covering(track, tier, slot) is some(place) {
       sibling = place
-    } else if free is some(earlier) {
-      fail refusals.order_unknown(track, time, earlier)
+    } else if free is some(earlier) and not has_to_be_last {
+      if not has_to_be_first { fail refusals.order_unknown(track, start, earlier) }
     } else {
       free = slot
     }

@@ -40,16 +40,26 @@ test "room is left for an annotation whose times aren't measured" {
   expect refusal(() => add_in(track, "", 1000, 2000)) == `it would overlap A:1 "um"`
 }
 
-test "an estimate doesn't choose between two pauses" {
-  track = Track {
+fn between_pauses() -> Track {
+  Track {
     speaker: "A",
     boundaries: [0, none, none, 9000],
     tiers: [[span(0, 3, "")], [span(1, 2, "um")], [], []],
   }
+}
 
-  expect refusal(() => add_in(track, "1", 1, 2))
+test "an estimate doesn't choose between two pauses" {
+  expect refusal(() => add_in(between_pauses(), "1", 1, 2))
     == `it isn't known whether 0.001 is before or after the start of A:1.1 "um", `
       + "so measure that first with move --start"
+}
+
+test "a measured boundary that the new annotation touches does choose" {
+  track = between_pauses()
+  expect sketch(add_in(track, "1", 0, 100), :word) == "0 new 100, ? um ?"
+  expect sketch(add_in(track, "1", 8000, 9000), :word) == "? um ?, 8000 new 9000"
+  expect refusal(() => add_in(track, "1", 0, 9000)) == `it would overlap A:1.1 "um"`
+  expect refusal(() => add_in(track, "1", 8000, 9001)) == `it wouldn't be inside A:1 (no label)`
 }
 
 test "an empty span, or one inside a sound, is refused" {

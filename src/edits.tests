@@ -2,6 +2,7 @@
 import random { Rng }
 import ./layers
 import ./model { Item }
+import ./order_model
 import ./tracks { Tier }
 
 fn any_time(edit rng: Rng, near: Millis?) -> Millis {
@@ -150,5 +151,84 @@ test "with unmeasured boundaries too, no edit breaks a tier, loses writing or in
     if change is :split(_, _) | :join | :remove | :move_edges(_, _, _) | :shift(_, _) {
       expect Tier.all.all(tier => writing(track, tier) == writing(before, tier))
     }
+  }
+}
+
+// ## Boundaries that have only an order
+
+// A starting track where none, some, most or all of the times have been forgotten.
+fn partly_measured_track(edit rng: Rng) -> Track {
+  var track = starting_track(edit rng)
+  share = [0, 3, 5, 7, 8, 10][rng.below(6)]
+  for edit boundary in track.boundaries {
+    if rng.below(10) < share { boundary = none }
+  }
+
+  track
+}
+
+// Returns one of the measured times around a boundary, or a time near or between them.
+fn time_around(edit rng: Rng, track: Track, boundary: Size) -> Millis {
+  before = Int(track.boundaries[..boundary].filter_map(each => each).last() else 0)
+  after = Int(track.boundaries[boundary..].filter_map(each => each).first() else 50)
+  match rng.below(8) {
+    0 | 1 => u32(before)
+    2 | 3 => u32(after)
+    4 => any_time(edit rng, u32(after))
+    5 => any_time(edit rng, none)
+    else => u32(min(before, after) + rng.below((after - before).abs() + 1))
+  }
+}
+
+fn edge_around(edit rng: Rng, track: Track, boundary: Size) -> Edge {
+  match rng.below(5) {
+    0 => :loses_its_time
+    1 | 2 => :stays
+    else => :goes_to(time_around(edit rng, track, boundary))
+  }
+}
+
+// Returns an edit of any kind, whose times are chosen to fit the target or to just miss.
+fn nearby_edit(edit rng: Rng, track: Track, target: Place?) -> Edit {
+  start = if target is some(place) { track.at(place).start } else { 0 }
+  end = if target is some(place) { track.at(place).end } else { track.boundaries.size }
+  inner = start + rng.below(end - start + 1)
+  tail = ["", "", "c", "a"][rng.below(4)]
+  is_alone = rng.below(2) == 0
+  match rng.below(12) {
+    0 | 1 | 2 => {
+      from = time_around(edit rng, track, inner)
+      :add(from, time_around(edit rng, track, inner), any_label(edit rng))
+    }
+    3 => :divide(List.filled_by(1 + rng.below(3), _ => any_label(edit rng)))
+    4 => :split(:at(time_around(edit rng, track, inner)), tail)
+    5 => :split(if rng.below(2) == 0 { :unmeasured } else { :before_part(rng.below(4)) }, tail)
+    6 | 7 | 8 => {
+      from = edge_around(edit rng, track, start)
+      :move_edges(from, edge_around(edit rng, track, end), is_alone)
+    }
+    9 => :shift(rng.below(41) - 20, is_alone)
+    else => measured_edit(edit rng, track, target)
+  }
+}
+
+// Makes an edit if it's allowed, and expects the model to do just the same.
+fn check_against_model(edit track: Track, target: Place?, change: Edit) {
+  item = target.map(place => order_model.item_at(track, place))
+  expected = order_model.edited(order_model.draft_of(track), item, change) catch _ {
+    expect apply(track, target, change) fails
+    return
+  }
+
+  track = apply(track, target, change)
+  expect track == expected.track(track.speaker)
+}
+
+test "with unmeasured boundaries, the same edits are made and refused as in the model" (seed: u64) {
+  var rng = random.new(seed)
+  var track = partly_measured_track(edit rng)
+  for _ in 0..100 {
+    target = any_target(edit rng, track)
+    check_against_model(edit track, target, nearby_edit(edit rng, track, target))
   }
 }

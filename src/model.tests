@@ -6,7 +6,7 @@ import ./tracks { Tier }
 
 pub data Item { tier: Tier, start: Int, end: Int, label: Text }
 
-fn is_within(inner: Item, outer: Item) -> Bool {
+pub fn is_within(inner: Item, outer: Item) -> Bool {
   outer.start <= inner.start and inner.end <= outer.end
 }
 
@@ -14,7 +14,7 @@ fn is_below(lower: Tier, upper: Tier) -> Bool {
   (upper == :utterance and lower != :utterance) or (upper == :word and lower == :sound)
 }
 
-fn is_in_family(item: Item, top: Item) -> Bool {
+pub fn is_in_family(item: Item, top: Item) -> Bool {
   item == top or (is_below(item.tier, top.tier) and is_within(item, top))
 }
 

@@ -1,0 +1,217 @@
+// A slow, plain model of the edits, for tracks where some boundaries have only an order.
+//
+// An item's start and end are *points*, which say only what comes before what. They're far apart,
+// so an edit can put new ones between them and renumber nothing. Some points have a time.
+import ./edits { Edit }
+import ./model { Item, is_in_family, is_within }
+import ./moving { Edge }
+import ./splitting { Cut }
+import ./tracks { Annotation, Place, Tier, Track }
+
+pub data Draft { items: List<Item>, times: Map<Int, Int> }
+
+pub data Refused {}
+
+const spacing = 100
+
+fn point_of(boundary: Size) -> Int { (boundary + 1) * spacing }
+
+pub fn item_at(track: Track, place: Place) -> Item {
+  each = track.at(place)
+  Item { tier: place.tier, start: point_of(each.start), end: point_of(each.end), label: each.label }
+}
+
+pub fn draft_of(track: Track) -> Draft {
+  var draft = Draft { items: [], times: Map() }
+  for tier in Tier.all {
+    for index in 0..track.on(tier).size { draft.items.push(item_at(track, Place { tier, index })) }
+  }
+
+  for at, boundary in track.boundaries {
+    if boundary is some(time) { draft.times[point_of(at)] = time }
+  }
+
+  draft
+}
+
+// The points that some item starts or ends at, in order.
+fn Draft.points(self) -> List<Int> {
+  var points = @items.map(item => item.start) + @items.map(item => item.end)
+  points.sort()
+  points.dedup()
+  points
+}
+
+pub fn Draft.track(self, speaker: Str) -> Track {
+  points = @points()
+  boundaries = points.map(point => @times.get(point).map(time => u32(time)))
+  var track = Track { speaker, boundaries }
+  for item in @items.sorted_by(item => item.start) {
+    start = points.count(point => point < item.start)
+    end = points.count(point => point < item.end)
+    track.on(item.tier).push(Annotation { start, end, label: item.label })
+  }
+
+  track
+}
+
+pub fn edited(draft: Draft, target: Item?, change: Edit) -> Draft {
+  if change is :add(start, end, label) { return added(draft, target, start, end, label) }
+
+  it = target else fail Refused {}
+  if it.tier == :translation and change is not :remove and change is not :relabel(_, _) {
+    fail Refused {}
+  }
+
+  match change {
+    :divide(labels) => divided(draft, it, labels)
+    :split(cut, tail) => split(draft, it, cut, tail)
+    :move_edges(start, end, is_alone) => moved(draft, it, start, end, is_alone)
+    :shift(offset, is_alone) => shifted(draft, it, offset, is_alone)
+    else => by_order(draft, it, change) else fail Refused {}
+  }
+}
+
+// Where only the order matters, the model of measured times will do, with points for times.
+fn by_order(draft: Draft, target: Item?, change: Edit) -> Draft? {
+  Draft { ..draft, items: try model.edited(draft.items, target, change) }
+}
+
+// ## What the order says about times
+
+// Returns none if the times go against the order, or leave an item no room. Otherwise, points that
+// can only be at the same time become one.
+fn settled(draft: Draft) -> Draft? {
+  timed = draft.points().filter(point => draft.times.has(point))
+  var stand_ins = Map<Int, Int>()
+  for first in timed {
+    for last in timed {
+      if last <= first or draft.times[first] < draft.times[last] { continue }
+      if draft.times[first] > draft.times[last] { return none }
+      for point in first..=last { _ = stand_ins.get_or_insert(point, first) }
+    }
+  }
+
+  items = draft.items.map(item => Item {
+    ..item,
+    start: stand_ins.get(item.start) else item.start,
+    end: stand_ins.get(item.end) else item.end,
+  })
+
+  if items.any(item => item.start == item.end) { none } else { Draft { ..draft, items } }
+}
+
+// A free point before, between and after those in use. The point after each is free too.
+fn Draft.gaps(self) -> List<Int> { [1] + @points().map(point => point + 1) }
+
+fn Draft.with_time(self, point: Int, time: Int) -> Draft {
+  var draft = copy self
+  draft.times[point] = time
+  draft
+}
+
+// An estimate never chooses, so there has to be just one way.
+fn only<T: Copy>(ways: [T]) -> T {
+  if ways.size != 1 { fail Refused {} }
+  ways[0]
+}
+
+// ## The edits
+
+fn added(draft: Draft, parent: Item?, start: Int, end: Int, label: Str) -> Draft {
+  only(draft.gaps().filter_map(gap => {
+    placed = try by_order(draft, parent, :add(u32(gap), u32(gap + 1), label))
+    settled(placed.with_time(gap, start).with_time(gap + 1, end))
+  }))
+}
+
+fn parts_of(draft: Draft, parent: Item) -> List<Item> {
+  draft.items.filter(item => {
+    is_within(item, parent) and (parent.tier, item.tier) is (:utterance, :word) | (:word, :sound)
+  })
+}
+
+fn divided(take draft: Draft, parent: Item, labels: [Text]) -> Draft {
+  for n, label in labels {
+    end = if n == labels.size - 1 { parent.end } else { parent.start + n + 1 }
+    draft = by_order(draft, parent, :add(u32(parent.start + n), u32(end), label))
+      else fail Refused {}
+  }
+
+  draft
+}
+
+fn split(take draft: Draft, target: Item, cut: Cut, tail: Str) -> Draft {
+  rest = target.label.strip_suffix(tail) else fail Refused {}
+  point = cut_point(draft, target, cut)
+  if cut is :at(time) { draft.times[point] = time }
+
+  draft = by_order(draft, target, :split(:at(u32(point)), "")) else fail Refused {}
+  for edit item in draft.items {
+    if item.tier != target.tier or tail.is_empty() { continue }
+    if item.end == point { item.label = rest.trim_end() }
+    if item.start == point { item.label = tail }
+  }
+
+  draft
+}
+
+fn cut_point(draft: Draft, target: Item, cut: Cut) -> Int {
+  parts = parts_of(draft, target)
+  match cut {
+    :unmeasured => if parts.is_empty() { target.start + 1 } else { fail Refused {} }
+    :before_part(number) => (parts.get(number - 1) else fail Refused {}).start
+    :at(time) => {
+      for point, measured in draft.times {
+        if measured == time { return point }
+      }
+
+      inside = draft.gaps().filter(gap => target.start < gap < target.end)
+      only(inside.filter(gap => {
+        draft.times.all((point, measured) => (point < gap) == (measured < time))
+      }))
+    }
+  }
+}
+
+fn moved(draft: Draft, target: Item, start: Edge, end: Edge, is_alone: Bool) -> Draft {
+  var wanted = Map<Int, Int?>()
+  for (point, edge) in [(target.start, start), (target.end, end)] {
+    if edge is :goes_to(time) { wanted[point] = Int(time) }
+    if edge is :loses_its_time { wanted[point] = none }
+  }
+
+  retimed(draft, target, wanted, is_alone)
+}
+
+fn shifted(draft: Draft, target: Item, offset: Int, is_alone: Bool) -> Draft {
+  var wanted = Map<Int, Int?>()
+  for point, time in draft.times {
+    if not target.start <= point <= target.end { continue }
+    if not 0 <= time + offset <= 4_294_967_295 { fail Refused {} }
+    wanted[point] = time + offset
+  }
+
+  if wanted.is_empty() { fail Refused {} }
+  retimed(draft, target, wanted, is_alone)
+}
+
+// Gives some points the times that are `wanted`. If `is_alone`, the target's family first steps in
+// from whichever of its edges are among them.
+fn retimed(take draft: Draft, target: Item, wanted: Map<Int, Int?>, is_alone: Bool) -> Draft {
+  var new_points = Map.of(wanted.keys(), point => (point, point))
+  if is_alone and wanted.has(target.start) { new_points[target.start] += 1 }
+  if is_alone and wanted.has(target.end) { new_points[target.end] -= 1 }
+  for edit item in draft.items {
+    if not is_in_family(item, target) { continue }
+    item.start = new_points.get(item.start) else item.start
+    item.end = new_points.get(item.end) else item.end
+  }
+
+  for point, time in wanted {
+    _ = draft.times.swap_remove(new_points[point])
+    if time is some(measured) { draft.times[new_points[point]] = measured }
+  }
+
+  settled(draft) else fail Refused {}
+}
