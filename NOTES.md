@@ -26,6 +26,7 @@
 - A boundary that no annotation uses any more leaves the table, even if it was measured.
 - An utterance has at most one translation, which can't be split, joined or moved by itself.
 - A parent's label isn't compared with its children's, or changed when theirs are.
+- A refused move names each label that it would squeeze out, at either edge, if it pushed along the times that it passed.
 - A refusal names up to 50 labels, and counts the rest.
 - A label that's typed has to be UTF-8 with no control characters. One that another program saved with them is kept, and shown with escapes such as `\x09`.
 - `find` matches whole labels. Case matters, but not whether an accent was typed as a separate character. It lists by speaker and then in order, and succeeds even if it finds nothing.

@@ -2,7 +2,8 @@
 import random { Rng }
 import ./layers
 import ./model { Item }
-import ./order_model
+import ./order_model { Draft }
+import ./samples
 import ./tracks { Tier }
 
 fn any_time(edit rng: Rng, near: Millis?) -> Millis {
@@ -215,13 +216,33 @@ fn nearby_edit(edit rng: Rng, track: Track, target: Place?) -> Edit {
 // Makes an edit if it's allowed, and expects the model to do just the same.
 fn check_against_model(edit track: Track, target: Place?, change: Edit) {
   item = target.map(place => order_model.item_at(track, place))
-  expected = order_model.edited(order_model.draft_of(track), item, change) catch _ {
-    expect apply(track, target, change) fails
+  draft = order_model.draft_of(track)
+  expected = order_model.edited(draft, item, change) catch refused {
+    message = samples.refusal(() => apply(track, target, change))
+    check_wording(message, draft, change, refused.at_stake)
     return
   }
 
   track = apply(track, target, change)
   expect track == expected.track(track.speaker)
+}
+
+// A refusal names just the labels that are at stake, and whatever else it names is really there.
+fn check_wording(message: Str, draft: Draft, change: Edit, at_stake: [Size]) {
+  names = draft.items.map(item => draft.name("A", item))
+  lost = at_stake.map(at => names[at])
+  if lost.is_empty() {
+    expect message != "not refused" and not message.contains("discard")
+    expect not message.contains("cut through")
+    expect message.count("A:") == names.sum(name => message.count(name))
+  } else if change is :split(_, _) {
+    expect message == "it would cut through {lost[0]}, so split that first"
+  } else if change is :relabel(_, _) {
+    expect message.starts_with("it would discard the label of {lost[0]} (")
+  } else {
+    more = if lost.size > 50 { " and {lost.size - 50} more" } else { "" }
+    expect message == "it would discard {lost.first_items(50).join(", ")}{more}"
+  }
 }
 
 test "with unmeasured boundaries, the same edits are made and refused as in the model" (seed: u64) {

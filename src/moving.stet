@@ -150,9 +150,12 @@ fn settled(before: Track, after: Track) -> Track {
 // ## Saying what's in the way
 
 fn explain(before: Track, after: Track, clash: Clash) -> Refusal {
-  went_later = before.boundaries[clash.first] != after.boundaries[clash.first]
-  (from, to) = passed_over(after.boundaries, clash, went_later)
-  squeezed = Tier.all.flat_map(tier => before.between(tier, from, to))
+  // `clash` is only the first. A move of both edges can squeeze out a label at each.
+  stretches = passed_over(before.boundaries, after.boundaries)
+  squeezed = Tier.all.flat_map(tier => {
+    stretches.flat_map(((from, to)) => before.between(tier, from, to))
+  })
+
   if squeezed.is_empty() { return closed_pause(before, clash.first + 1) }
 
   labeled = squeezed.filter(place => not before.at(place).label.is_empty())
@@ -160,24 +163,29 @@ fn explain(before: Track, after: Track, clash: Clash) -> Refusal {
   :discards(labeled.map(place => name(before, place)))
 }
 
-// Widens a clash to take in every measured boundary that the moved one has reached or passed.
-fn passed_over(table: [Millis?], clash: Clash, went_later: Bool) -> (Size, Size) {
-  moved =
-    table[if went_later { clash.first } else { clash.second }] else panic("a clash is measured")
-  var from = clash.first, to = clash.second
-  if went_later {
-    for at in clash.second..table.size {
-      if (table[at] else continue) > moved { break }
-      to = at
-    }
-  } else {
-    for at in reverse 0..clash.first {
-      if (table[at] else continue) < moved { break }
+// Returns the stretch around each moved boundary, as far as the measured ones that it has reached
+// or passed. They're in order.
+fn passed_over(before: [Millis?], after: [Millis?]) -> List<(Size, Size)> {
+  var stretches = List<(Size, Size)>()
+  for mover, boundary in after {
+    if boundary == before[mover] { continue }
+    moved = boundary else continue
+
+    var from = mover, to = mover
+    for at in reverse 0..mover {
+      if (after[at] else continue) < moved { break }
       from = at
     }
+
+    for at in mover + 1..after.size {
+      if (after[at] else continue) > moved { break }
+      to = at
+    }
+
+    if from < to { stretches.push((from, to)) }
   }
 
-  (from, to)
+  stretches
 }
 
 // No annotation is squeezed, so `slot` is a pause, and what's on either side of it would cross.

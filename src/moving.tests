@@ -58,6 +58,19 @@ test "a move names the labels that it would squeeze out" {
   expect refusal(() => move_end("1", 3900)) == `it would discard ANN:2.1 "sat", ANN:2.2 "down"`
 }
 
+test "a move of both edges names the labels at each, whatever else is in the way" {
+  var track = ann()
+  first = place(track, "1")
+  expect refusal(() => move_edges(track, first, :goes_to(1600), :goes_to(3400), false))
+    == `it would discard ANN:1.1 "the", ANN:2.1 "sat", ANN:1.2.1 "k"`
+  expect refusal(() => move_edges(track, place(track, "2"), :goes_to(1999), :goes_to(3500), false))
+    == `it would discard ANN:2.2 "down"`
+
+  track.on(:word)[2].label = ""
+  expect refusal(() => move_edges(track, place(track, "2"), :goes_to(3400), :goes_to(3500), false))
+    == `it would discard ANN:2.2 "down"`
+}
+
 test "a move doesn't squeeze out an unlabeled annotation either" {
   track = Track { speaker: "A", boundaries: [0, 10], tiers: [[span(0, 1, "")], [], [], []] }
   expect refusal(() => move_edges(track, place(track, "1"), :goes_to(10), :stays, false))

@@ -10,7 +10,8 @@ import ./tracks { Annotation, Place, Tier, Track }
 
 pub data Draft { items: List<Item>, times: Map<Int, Int> }
 
-pub data Refused {}
+// `at_stake` has the items whose labels the edit would have discarded, by position in the draft.
+pub data Refused { at_stake: List<Size> = [] }
 
 const spacing = 100
 
@@ -68,8 +69,36 @@ pub fn edited(draft: Draft, target: Item?, change: Edit) -> Draft {
     :split(cut, tail) => split(draft, it, cut, tail)
     :move_edges(start, end, is_alone) => moved(draft, it, start, end, is_alone)
     :shift(offset, is_alone) => shifted(draft, it, offset, is_alone)
+    :relabel(_, _) => by_order(draft, it, change) else fail losing(draft, item => item == it)
+    :remove => by_order(draft, it, change) else fail losing(draft, item => is_in_family(item, it))
     else => by_order(draft, it, change) else fail Refused {}
   }
+}
+
+fn losing(draft: Draft, is_lost: fn(Item) -> Bool) -> Refused {
+  var at_stake = List<Size>()
+  for at, item in draft.items {
+    if item.label != "" and is_lost(item) { at_stake.push(at) }
+  }
+
+  Refused { at_stake }
+}
+
+// Returns an item as a refusal has to name it, such as `A:2.1 "cat"`.
+pub fn Draft.name(self, speaker: Str, item: Item) -> Text {
+  label = if item.label == "" { "(no label)" } else { "\"{item.label}\"" }
+  "{speaker}:{@path_to(item)} {label}"
+}
+
+fn Draft.path_to(self, item: Item) -> Text {
+  above: Tier = if item.tier == :sound { :word } else { :utterance }
+  earlier = @items.filter(other => other.tier == item.tier and other.start < item.start)
+  if item.tier == :utterance { return "{earlier.size + 1}" }
+
+  parent = @items.first_where(other => other.tier == above and is_within(item, other))
+    else panic("a child has a parent")
+  number = earlier.count(other => is_within(other, parent)) + 1
+  if item.tier == :translation { "{@path_to(parent)}.t" } else { "{@path_to(parent)}.{number}" }
 }
 
 // Where only the order matters, the model of measured times will do, with points for times.
@@ -146,7 +175,13 @@ fn split(take draft: Draft, target: Item, cut: Cut, tail: Str) -> Draft {
   point = cut_point(draft, target, cut)
   if cut is :at(time) { draft.times[point] = time }
 
-  draft = by_order(draft, target, :split(:at(u32(point)), "")) else fail Refused {}
+  if not target.start < point < target.end { fail Refused {} }
+
+  draft = by_order(draft, target, :split(:at(u32(point)), "")) else fail losing(draft, item => {
+    is_part = is_in_family(item, target) and item != target and item.tier != :translation
+    is_part and item.start < point < item.end
+  })
+
   for edit item in draft.items {
     if item.tier != target.tier or tail.is_empty() { continue }
     if item.end == point { item.label = rest.trim_end() }
@@ -175,6 +210,8 @@ fn cut_point(draft: Draft, target: Item, cut: Cut) -> Int {
 }
 
 fn moved(draft: Draft, target: Item, start: Edge, end: Edge, is_alone: Bool) -> Draft {
+  if start is :goes_to(from) and end is :goes_to(to) and to <= from { fail Refused {} }
+
   var wanted = Map<Int, Int?>()
   for (point, edge) in [(target.start, start), (target.end, end)] {
     if edge is :goes_to(time) { wanted[point] = Int(time) }
@@ -213,5 +250,28 @@ fn retimed(take draft: Draft, target: Item, wanted: Map<Int, Int?>, is_alone: Bo
     if time is some(measured) { draft.times[new_points[point]] = measured }
   }
 
-  settled(draft) else fail Refused {}
+  settled(draft) else fail squeezed_out(draft, new_points.values())
+}
+
+// If a move were forced through, it would push along each time that it passed. That would leave
+// some items between two equal times.
+fn squeezed_out(draft: Draft, moved_points: [Int]) -> Refused {
+  var pushed = copy draft.times
+  for mover in moved_points {
+    limit = draft.times.get(mover) else continue
+    for point in pushed.keys() {
+      pushed[point] = if point < mover {
+        min(pushed[point], limit)
+      } else {
+        max(pushed[point], limit)
+      }
+    }
+  }
+
+  timed = draft.points().filter(point => pushed.has(point))
+  losing(draft, item => {
+    first = timed.last_where(point => point <= item.start) else return false
+    last = timed.first_where(point => point >= item.end) else return false
+    pushed[first] == pushed[last]
+  })
 }

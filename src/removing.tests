@@ -1,3 +1,4 @@
+import ./adding
 import ./samples { ann, place, refusal, sketch }
 
 fn cleared(take track: Track, paths: [Str]) -> Track {
@@ -28,6 +29,15 @@ test "a removal names the labels that depend on the annotation" {
   expect refusal(() => remove(track, place(track, "1")))
     == `it would discard ANN:1.2.2 "æ", ANN:1.t "le chat"`
   expect refusal(() => remove(track, place(track, "2.1"))) == `it would discard ANN:2.1 "sat"`
+}
+
+test "a refusal names 50 labels, and counts the rest" {
+  (count, ending) = each((50, `"s50"`), (51, `"s50" and 1 more`))
+  blank = cleared(ann(), ["2.1"])
+  track = adding.divide(blank, place(blank, "2.1"), List.filled_by(count, n => "s{n + 1}"))
+  message = refusal(() => remove(track, place(track, "2.1")))
+  expect message.starts_with(`it would discard ANN:2.1.1 "s1", `)
+  expect message.ends_with("ANN:2.1.50 {ending}")
 }
 
 test "a removal takes unlabeled dependents, and the boundaries that only they used" {
