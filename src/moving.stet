@@ -18,13 +18,11 @@ pub fn move_edges(track: Track, target: Place, start: Edge, end: Edge, is_alone:
   if target.tier == :translation { fail Refusal.follows_utterance }
   if start is :goes_to(from) and end is :goes_to(to) and to <= from { fail Refusal.ends_too_soon }
 
-  var before = copy track
-  if is_alone { detach(edit before, target, start != :stays, end != :stays) }
-
-  var after = copy before
-  retime(edit after.boundaries[before.at(target).start], start)
-  retime(edit after.boundaries[before.at(target).end], end)
-  settled(before, after)
+  span = track.at(target)
+  var wanted = copy track.boundaries
+  retime(edit wanted[span.start], start)
+  retime(edit wanted[span.end], end)
+  retimed(track, target, wanted, is_alone and start != :stays, is_alone and end != :stays)
 }
 
 fn retime(edit boundary: Millis?, edge: Edge) {
@@ -49,24 +47,16 @@ pub fn shift(track: Track, target: Place, offset: Int, is_alone: Bool) -> Track 
     fail Refusal.nothing_measured(name(track, target))
   }
 
-  var before = copy track
-  if is_alone {
-    detach(
-      edit before,
-      target,
-      track.boundaries[span.start] is not none,
-      track.boundaries[span.end] is not none,
-    )
-  }
-
-  var after = copy before
-  for at in before.at(target).start..before.at(target).end + 1 {
-    time = before.boundaries[at] else continue
+  var wanted = copy track.boundaries
+  for at in span.start..span.end + 1 {
+    time = track.boundaries[at] else continue
     shifted = Int(time).checked_add(offset) else fail Refusal.out_of_range
-    after.boundaries[at] = u32.of(shifted) else fail Refusal.out_of_range
+    wanted[at] = u32.of(shifted) else fail Refusal.out_of_range
   }
 
-  settled(before, after)
+  detaches_start = is_alone and track.boundaries[span.start] is not none
+  detaches_end = is_alone and track.boundaries[span.end] is not none
+  retimed(track, target, wanted, detaches_start, detaches_end)
 }
 
 spec fn only_shifts(before: [Millis?], after: [Millis?], offset: Int) -> Bool {
@@ -77,25 +67,48 @@ spec fn only_shifts(before: [Millis?], after: [Millis?], offset: Int) -> Bool {
   }
 }
 
-// Gives `target` and its dependents their own copy of its start, its end or both, just inside the
-// boundary that they shared with its neighbor or its parent.
-fn detach(edit track: Track, target: Place, at_start: Bool, at_end: Bool) {
-  proved require is_layered(track) and target.tier != :translation
+// Gives the boundaries from `target`'s start to its end the times that they have in `wanted`.
+fn retimed(
+  track: Track,
+  target: Place,
+  wanted: [Millis?],
+  detaches_start: Bool,
+  detaches_end: Bool,
+) -> Track {
+  proved require is_valid(track) and target.tier != :translation
+  claim if succeeds { is_valid(result) }
+  claim if succeeds { same_labels(track, result) }
+  claim if succeeds { adds_no_time(track.boundaries + wanted, result.boundaries) }
+
+  span = track.at(target)
+  var before = copy track
+  if detaches_end { detach_end(edit before, target.tier, span.end) }
+  if detaches_start { detach_start(edit before, target.tier, span.start) }
+
+  var after = copy before
+  start = before.at(target).start
+  for step in 0..span.end - span.start + 1 {
+    after.boundaries[start + step] = wanted[span.start + step]
+  }
+
+  settled(before, after)
+}
+
+// ## Moving alone
+
+// Gives the annotation on `top` and its dependents their own copy of a start that they share with a
+// neighbor or a parent, just inside it.
+fn detach_start(edit track: Track, top: Tier, start: Size) {
+  proved require is_layered(track) and top != :translation
   claim is_layered(track)
   claim same_labels(old track, track)
   claim adds_no_time(old track.boundaries, track.boundaries)
 
-  if at_start {
-    detach_start(edit track, target.tier, track.at(target).start)
-  }
+  is_shared = Tier.all.any(tier => {
+    track.on(tier).any(each => each.end == start or (each.start == start and not tier.follows(top)))
+  })
 
-  if at_end { detach_end(edit track, target.tier, track.at(target).end) }
-  boundaries.drop_unused(edit track)
-}
-
-fn detach_start(edit track: Track, top: Tier, start: Size) {
-  proved require is_layered(track) and top != :translation
-  claim is_layered(track)
+  if not is_shared { return }
 
   boundaries.insert(edit track, start + 1, [track.boundaries[start]])
   for tier in Tier.all {
@@ -106,6 +119,14 @@ fn detach_start(edit track: Track, top: Tier, start: Size) {
 fn detach_end(edit track: Track, top: Tier, end: Size) {
   proved require is_layered(track) and top != :translation
   claim is_layered(track)
+  claim same_labels(old track, track)
+  claim adds_no_time(old track.boundaries, track.boundaries)
+
+  is_shared = Tier.all.any(tier => {
+    track.on(tier).any(each => each.start == end or (each.end == end and not tier.follows(top)))
+  })
+
+  if not is_shared { return }
 
   boundaries.insert(edit track, end, [track.boundaries[end]])
   for tier in Tier.all {
