@@ -58,16 +58,12 @@ It exits with 1 if an edit is refused or an address isn't found, 2 for a bad com
 
 For every edit that succeeds, on any file that was accepted:
 
-- **The tiers stay valid.** Each word is inside an utterance, each sound is inside a word, and each translation has the span of an utterance. Annotations on a tier don't overlap or have zero length, and measured times agree with their order. A file that breaks one of those rules is never accepted.
+- **The tiers stay valid.** Each word is inside an utterance, each sound is inside a word, and each translation has the span of an utterance. Annotations on a tier don't overlap or have zero length, measured times agree with their order, and each boundary belongs to an annotation. A file that breaks one of those rules is never accepted.
 - **No estimate is saved as a measurement.** Each time that's measured afterward was measured before, was given in the edit, or is a measured time plus the `--by` offset.
 - **No label is discarded.** After a move, each tier has the same labels in the same order. After a split or a join, it reads the same from start to end, apart from spaces. After any other edit it still has all its labels, apart from the one that `--was` spells out.
 - **Other speakers' tiers don't change.**
 
 It's also proved that if a saved file is accepted, it reads back exactly as it was saved.
-
-## What's checked on every run
-
-That each boundary in the table belongs to an annotation. A file that breaks this is refused, and an edit that did would stop the program before it saved.
 
 ## What's only tested
 

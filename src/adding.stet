@@ -4,7 +4,7 @@ import ./labels { keeps_labels }
 import ./layers { is_layered, is_valid }
 import ./refusals { Refusal, name }
 import ./times { Millis, adds_no_time }
-import ./tracks { Annotation, Place, Tier, Track }
+import ./tracks { Annotation, Place, Tier, Track, is_in_use, touches }
 
 fn parts_tier(parent: Place) -> Tier { parent.tier.parts() else fail Refusal.no_parts(parent.tier) }
 
@@ -101,7 +101,17 @@ pub fn divide(track: Track, parent: Place, part_labels: [Text]) -> Track {
 
   var edited = copy track
   boundaries.insert(edit edited, start + 1, List<Millis?>.filled(part_labels.size - 1, none))
+  spec spaced = edited
   edited.on(tier) = edited.on(tier)[..index] + parts + edited.on(tier)[index..]
+  prove every at in start..start + part_labels.size {
+    edited.on(tier)[index + at - start].start == at and touches(edited.on(tier), at)
+  }
+
+  prove every at: Int {
+    if touches(spaced.on(tier), at) { touches(edited.on(tier), at) }
+  }
+
+  prove every at in 0..edited.boundaries.size { is_in_use(edited, at) }
   edited
 }
 

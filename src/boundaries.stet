@@ -2,9 +2,9 @@
 //
 // A *slot* is where a new boundary could go: slot 3 is between boundaries 2 and 3.
 import ./labels { labels_on, same_labels }
-import ./layers { is_layered, never_overlap, times_rise }
+import ./layers { is_layered, never_overlap, times_rise, uses_every_boundary }
 import ./times { Millis, adds_no_time }
-import ./tracks { Annotation, Place, Tier, Track }
+import ./tracks { Annotation, Place, Tier, Track, is_in_use, touches }
 
 inline fn renumber(edit track: Track, new_position: pure fn(Size) -> Size) {
   for edit tier in track.tiers { renumber_tier(edit tier, new_position) }
@@ -21,6 +21,10 @@ fn renumber_tier(edit tier: List<Annotation>, new_position: pure fn(Size) -> Siz
     }
   }
 
+  claim every at: Size {
+    if touches(old tier, at) { touches(tier, new_position(at)) }
+  }
+
   for edit each in tier {
     each.start = new_position(each.start)
     each.end = new_position(each.end)
@@ -35,6 +39,9 @@ pub fn insert(edit track: Track, slot: Size, added: [Millis?]) {
 
   claim if is_layered(old track) { is_layered(track) }
   claim same_labels(old track, track)
+  claim if uses_every_boundary(old track) {
+    every at in 0..track.boundaries.size { slot <= at < slot + added.size or is_in_use(track, at) }
+  }
 
   renumber(edit track, at => if at < slot { at } else { at + added.size })
   track.boundaries = track.boundaries[..slot] + added + track.boundaries[slot..]
@@ -61,13 +68,20 @@ fn merge(edit track: Track, first: Size, last: Size) {
   }
 
   claim is_layered(track)
+  claim if uses_every_boundary(old track) { uses_every_boundary(track) }
   claim same_labels(old track, track)
 
   renumber(edit track, at => if at <= last { min(at, first) } else { at - (last - first) })
   track.boundaries.remove_range(first + 1, last + 1)
+  prove every at in 0..track.boundaries.size {
+    if is_in_use(old track, if at <= first { at } else { at + last - first }) {
+      is_in_use(track, at)
+    }
+  }
 }
 
 pub fn drop_unused(edit track: Track) {
+  claim uses_every_boundary(track)
   claim if is_layered(old track) { is_layered(track) }
   claim if times_rise(old track.boundaries) { times_rise(track.boundaries) }
   claim same_labels(old track, track)
@@ -75,8 +89,13 @@ pub fn drop_unused(edit track: Track) {
 
   var kept = List<Millis?>(), new_positions = List<Size>()
   is_used = track.boundaries_in_use()
+  spec var sources: [Int] = []
   for at, boundary in track.boundaries {
-    invariant new_positions.size == at
+    invariant new_positions.size == at and sources.size == kept.size
+    invariant every to, from in sources {
+      0 <= from < at and is_used[from] and new_positions[from] == to
+    }
+
     invariant every done in 0..at { new_positions[done] + Int(is_used[done]) <= kept.size }
     invariant every later in 0..at {
       every earlier in 0..later {
@@ -85,11 +104,15 @@ pub fn drop_unused(edit track: Track) {
     }
 
     new_positions.push(kept.size)
-    if is_used[at] { kept.push(boundary) }
+    if is_used[at] {
+      kept.push(boundary)
+      spec sources += [at]
+    }
   }
 
   renumber(edit track, at => new_positions[at])
   track.boundaries = kept
+  prove every to in 0..sources.size { is_in_use(old track, sources[to]) and is_in_use(track, to) }
 }
 
 // Two measured boundaries, where the one that comes first doesn't have the earlier time.
@@ -119,8 +142,8 @@ fn find_clash(table: [Millis?]) -> Clash? {
 // touch share a boundary. Returns a clash if times have crossed, or an annotation has no room left.
 // Its positions are those that the boundaries had before this call.
 pub fn settle(edit track: Track) -> Clash? {
-  proved require is_layered(track)
-  claim is_layered(track)
+  proved require is_layered(track) and uses_every_boundary(track)
+  claim is_layered(track) and uses_every_boundary(track)
   claim if result is none { times_rise(track.boundaries) }
   claim same_labels(old track, track)
   claim adds_no_time(old track.boundaries, track.boundaries)

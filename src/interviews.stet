@@ -58,11 +58,7 @@ pub fn Interview.apply(edit self, address: Address, change: Edit) {
   }
 
   at = @find_speaker(address.speaker)
-  edited = edits.apply(@tracks[at], address.find_in(@tracks[at]), change)
-
-  // The proofs rule out every flaw here but a boundary that's left unused.
-  if layers.flaw(edited) is some(flaw) { panic("after this edit, {flaw.message}") }
-  @tracks[at] = edited
+  @tracks[at] = edits.apply(@tracks[at], address.find_in(@tracks[at]), change)
 }
 
 // ## Files

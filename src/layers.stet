@@ -1,6 +1,6 @@
 // What makes a track valid, and the check for it.
 import ./times { Millis }
-import ./tracks { Annotation, Track }
+import ./tracks { Annotation, Track, is_in_use }
 
 // ## The rules
 
@@ -44,7 +44,15 @@ pub spec fn is_layered(track: Track) -> Bool {
     and hang_from(track.on(:translation), track.on(:utterance))
 }
 
-pub spec fn is_valid(track: Track) -> Bool { times_rise(track.boundaries) and is_layered(track) }
+pub spec fn uses_every_boundary(track: Track) -> Bool {
+  opaque
+
+  every at in 0..track.boundaries.size { is_in_use(track, at) }
+}
+
+pub spec fn is_valid(track: Track) -> Bool {
+  times_rise(track.boundaries) and is_layered(track) and uses_every_boundary(track)
+}
 
 // ## The check, which takes one pass over each tier
 
@@ -58,7 +66,7 @@ pub table Flaw       | message: Str {
 }
 
 pub fn flaw(track: Track) -> Flaw? {
-  claim (result is none or result is some(:unused_boundary)) == is_valid(track)
+  claim (result is none) == is_valid(track)
 
   if not are_times_rising(track.boundaries) { return :times_out_of_order }
   if not track.tiers.all(tier => are_apart(tier, track.boundaries.size)) { return :overlap }

@@ -1,7 +1,7 @@
 // Edits that change times. None of them changes the order of annotations, or any label.
 import ./boundaries { Clash }
 import ./labels { labels_on, same_labels }
-import ./layers { is_layered, is_valid }
+import ./layers { is_layered, is_valid, uses_every_boundary }
 import ./refusals { Refusal, name }
 import ./times { Millis, adds_no_time }
 import ./tracks { Annotation, Place, Tier, Track }
@@ -99,8 +99,9 @@ fn retimed(
 // Gives the annotation on `top` and its dependents their own copy of a start that they share with a
 // neighbor or a parent, just inside it.
 fn detach_start(edit track: Track, top: Tier, start: Size) {
-  proved require is_layered(track) and top != :translation
-  claim is_layered(track)
+  proved require is_layered(track) and uses_every_boundary(track) and top != :translation
+  proved require any each in track.on(top) { each.start == start }
+  claim is_layered(track) and uses_every_boundary(track)
   claim same_labels(old track, track)
   claim adds_no_time(old track.boundaries, track.boundaries)
 
@@ -117,8 +118,9 @@ fn detach_start(edit track: Track, top: Tier, start: Size) {
 }
 
 fn detach_end(edit track: Track, top: Tier, end: Size) {
-  proved require is_layered(track) and top != :translation
-  claim is_layered(track)
+  proved require is_layered(track) and uses_every_boundary(track) and top != :translation
+  proved require any each in track.on(top) { each.end == end }
+  claim is_layered(track) and uses_every_boundary(track)
   claim same_labels(old track, track)
   claim adds_no_time(old track.boundaries, track.boundaries)
 
@@ -158,7 +160,7 @@ fn replace_end(edit tier: List<Annotation>, from: Size, to: Size) {
 
 // `before` and `after` differ only in their times.
 fn settled(before: Track, after: Track) -> Track {
-  proved require is_layered(after)
+  proved require is_layered(after) and uses_every_boundary(after)
   claim if succeeds { is_valid(result) }
   claim if succeeds { same_labels(after, result) }
   claim if succeeds { adds_no_time(after.boundaries, result.boundaries) }

@@ -1,10 +1,10 @@
 // Splitting an annotation in two.
 import ./boundaries
 import ./labels { same_labels, same_writing, without_spaces, writing, writing_is_local }
-import ./layers { in_order, is_layered, is_valid }
+import ./layers { in_order, is_layered, is_valid, times_rise }
 import ./refusals { Refusal, name }
 import ./times { Millis }
-import ./tracks { Annotation, Place, Tier, Track }
+import ./tracks { Annotation, Place, Tier, Track, is_in_use }
 
 pub type Cut =
   | at(Millis)
@@ -111,7 +111,11 @@ fn cut_in_two(edit tier: List<Annotation>, index: Size, boundary: Size, head: St
 
 fn find_or_make_boundary(edit track: Track, target: Place, cut: Cut) -> Size {
   proved require is_valid(track)
-  claim is_valid(track)
+  claim times_rise(track.boundaries) and is_layered(track)
+  claim if succeeds {
+    every at in 0..track.boundaries.size { at == result or is_in_use(track, at) }
+  }
+
   claim same_labels(old track, track)
 
   start = track.at(target).start

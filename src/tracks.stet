@@ -20,6 +20,14 @@ pub fn Annotation.contains(self, other: Annotation) -> Bool {
   @start <= other.start and other.end <= @end
 }
 
+pub spec fn touches(tier: [Annotation], boundary: Int) -> Bool {
+  any each in tier { each.start == boundary or each.end == boundary }
+}
+
+pub spec fn is_in_use(track: Track, boundary: Int) -> Bool {
+  any tier in 0..4 { touches(track.tiers[tier], boundary) }
+}
+
 // Says for each boundary whether an annotation starts or ends there.
 pub fn Track.boundaries_in_use(self) -> List<Bool> {
   claim result.size == @boundaries.size
@@ -28,6 +36,8 @@ pub fn Track.boundaries_in_use(self) -> List<Bool> {
       result.get(each.start) == true and result.get(each.end) == true
     }
   }
+
+  claim every at, is_used in result { is_used == is_in_use(self, at) }
 
   var is_used = List.filled(@boundaries.size, false)
   for annotations in @tiers {
