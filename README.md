@@ -63,12 +63,12 @@ For every edit that succeeds, on any file that was accepted:
 - **No label is discarded.** After a move, each tier has the same labels in the same order. After a split or a join, it reads the same from start to end, apart from spaces. After any other edit it still has all its labels, apart from the one that `--was` spells out.
 - **Other speakers' tiers don't change.**
 
-It's also proved that if a saved file is accepted, it reads back exactly as it was saved.
+It's also proved that every saved file is accepted again, and reads back exactly as it was saved.
 
 ## What's only tested
 
 - That an edit does just what was asked, to the annotation that was named, and is refused only when it has to be. With measured times, random edits are compared with a plain model. With unmeasured boundaries there are worked examples, and random edits that mustn't break a rule or crash.
 - That a refusal names the right labels, and what `show`, `find` and the estimates say.
-- Reading the command line, accepting each file that was saved, and refusing one whose checksum or codes are wrong.
+- Reading the command line, and refusing a file whose checksum is wrong.
 - That a crash, a power cut or a failing disk leaves the old file or the new one, and that edits made at the same time are all kept.
 - Size. On a million sounds, an edit takes under a second and about 300 MB.

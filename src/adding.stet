@@ -11,7 +11,7 @@ fn parts_tier(parent: Place) -> Tier { parent.tier.parts() else fail Refusal.no_
 // Adds an annotation with measured times inside `parent`, or an utterance if there's no parent.
 pub fn add(track: Track, parent: Place?, start: Millis, end: Millis, label: Str) -> Track {
   proved require is_valid(track)
-  claim if succeeds { is_valid(result) }
+  claim if succeeds { is_valid(result) and result.speaker == track.speaker }
   claim if succeeds {
     adds_no_time(track.boundaries + [start, end], result.boundaries)
   }
@@ -83,7 +83,7 @@ fn obstacle(track: Track, parent: Place?, tier: Tier, index: Int) -> Refusal {
 // Fills an empty parent with a part for each label. The boundaries between them have only an order.
 pub fn divide(track: Track, parent: Place, part_labels: [Text]) -> Track {
   proved require is_valid(track)
-  claim if succeeds { is_valid(result) }
+  claim if succeeds { is_valid(result) and result.speaker == track.speaker }
   claim if succeeds { adds_no_time(track.boundaries, result.boundaries) }
   claim if succeeds { keeps_labels(track, result, "") }
   require not part_labels.is_empty()
@@ -117,7 +117,7 @@ pub fn divide(track: Track, parent: Place, part_labels: [Text]) -> Track {
 
 pub fn translate(track: Track, utterance: Place, label: Str) -> Track {
   proved require is_valid(track)
-  claim if succeeds { is_valid(result) }
+  claim if succeeds { is_valid(result) and result.speaker == track.speaker }
   claim if succeeds { result.boundaries == track.boundaries }
   claim if succeeds { keeps_labels(track, result, "") }
 

@@ -28,7 +28,7 @@ pub fn apply(track: Track, target: Place?, change: Edit) -> Track {
   proved require is_valid(track)
 
   // Each child stays inside its parent, and no two annotations on a tier overlap.
-  claim if succeeds { is_valid(result) }
+  claim if succeeds { is_valid(result) and result.speaker == track.speaker }
 
   // No estimate is saved as a measurement, since the only new times are those that the edit gives.
   claim if succeeds {

@@ -10,6 +10,7 @@ import ./wire
 
 pub type Interview { pub readonly tracks: List<Track> = [] }
   claim every track in @tracks { is_valid(track) }
+  claim have_own_codes(@tracks)
 
 pub fn Interview.new() -> Interview { Interview {} }
 
@@ -28,13 +29,26 @@ pub SpeakerError is Shown {
   }
 }
 
+fn is_code(code: Str) -> Bool {
+  not code.is_empty()
+    and code.chars.all(c => unicode.is_letter(c) or c.is_digit() or c is '_' | '-')
+}
+
+spec fn have_own_codes(all_tracks: [Track]) -> Bool {
+  every at, track in all_tracks {
+    is_code(track.speaker)
+      and every earlier in 0..at { all_tracks[earlier].speaker != track.speaker }
+  }
+}
+
 fn check_code(earlier: [Track], code: Str) {
-  is_well_formed = code.chars.all(c => unicode.is_letter(c) or c.is_digit() or c is '_' | '-')
-  if code.is_empty() or not is_well_formed { fail SpeakerError.bad_code(code) }
+  if not is_code(code) { fail SpeakerError.bad_code(code) }
   if earlier.any(track => track.speaker == code) { fail SpeakerError.taken(code) }
 }
 
 pub fn Interview.add_speaker(edit self, code: Str) {
+  claim @tracks == if succeeds { old @tracks + [Track { speaker: code }] } else { old @tracks }
+
   check_code(@tracks, code)
   @tracks.push(Track { speaker: code })
 }
@@ -51,10 +65,15 @@ pub fn Interview.apply(edit self, address: Address, change: Edit) {
   // One track is replaced by what the edit makes of it, so the edit's claims hold of the interview.
   claim @tracks.size == (old @tracks).size
   claim every at, was in old @tracks {
-    @tracks[at] == was
-      or (succeeds
-        and was.speaker == address.speaker
-        and @tracks[at] == edits.apply(was, address.find_in(was), change))
+    if succeeds and was.speaker == address.speaker {
+      @tracks[at] == edits.apply(was, address.find_in(was), change)
+    } else {
+      @tracks[at] == was
+    }
+  }
+
+  claim if succeeds {
+    any was in old @tracks { was.speaker == address.speaker }
   }
 
   at = @find_speaker(address.speaker)
@@ -90,8 +109,9 @@ pub fn Interview.encode(self) -> List<u8> {
 }
 
 pub fn decode(file: [u8]) -> Interview {
+  // Whatever was saved is accepted, and reads back the same.
   claim every saved: Interview {
-    if succeeds and file == saved.encode() { result.tracks == saved.tracks }
+    if file == saved.encode() { succeeds and result.tracks == saved.tracks }
   }
 
   body = unwrap(file)

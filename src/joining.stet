@@ -9,7 +9,7 @@ import ./tracks { Annotation, Place, Track }
 // The result takes in any pause between the two, and has the labels and the children of both.
 pub fn join(track: Track, first: Place) -> Track {
   proved require is_valid(track)
-  claim if succeeds { is_valid(result) }
+  claim if succeeds { is_valid(result) and result.speaker == track.speaker }
   claim if succeeds { adds_no_time(track.boundaries, result.boundaries) }
   claim if succeeds { same_writing(track, result) }
 

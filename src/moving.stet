@@ -12,7 +12,7 @@ pub type Edge = stays | goes_to(Millis) | loses_its_time
 // Whatever shares a boundary moves with it. If `is_alone`, only the annotation's own dependents do.
 pub fn move_edges(track: Track, target: Place, start: Edge, end: Edge, is_alone: Bool) -> Track {
   proved require is_valid(track)
-  claim if succeeds { is_valid(result) }
+  claim if succeeds { is_valid(result) and result.speaker == track.speaker }
   claim if succeeds { same_labels(track, result) }
 
   if target.tier == :translation { fail Refusal.follows_utterance }
@@ -36,7 +36,7 @@ fn retime(edit boundary: Millis?, edge: Edge) {
 // Adds `offset` to every measured time in an annotation, from its start to its end.
 pub fn shift(track: Track, target: Place, offset: Int, is_alone: Bool) -> Track {
   proved require is_valid(track)
-  claim if succeeds { is_valid(result) }
+  claim if succeeds { is_valid(result) and result.speaker == track.speaker }
   claim if succeeds { same_labels(track, result) }
   claim if succeeds { only_shifts(track.boundaries, result.boundaries, offset) }
 
@@ -76,7 +76,7 @@ fn retimed(
   detaches_end: Bool,
 ) -> Track {
   proved require is_valid(track) and target.tier != :translation
-  claim if succeeds { is_valid(result) }
+  claim if succeeds { is_valid(result) and result.speaker == track.speaker }
   claim if succeeds { same_labels(track, result) }
   claim if succeeds { adds_no_time(track.boundaries + wanted, result.boundaries) }
 
@@ -161,7 +161,7 @@ fn replace_end(edit tier: List<Annotation>, from: Size, to: Size) {
 // `before` and `after` differ only in their times.
 fn settled(before: Track, after: Track) -> Track {
   proved require is_layered(after) and uses_every_boundary(after)
-  claim if succeeds { is_valid(result) }
+  claim if succeeds { is_valid(result) and result.speaker == after.speaker }
   claim if succeeds { same_labels(after, result) }
   claim if succeeds { adds_no_time(after.boundaries, result.boundaries) }
 

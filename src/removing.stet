@@ -9,7 +9,7 @@ import ./tracks { Annotation, Place, Tier, Track }
 // A label is only replaced by someone who spells it out, as `was`.
 pub fn relabel(track: Track, target: Place, label: Str, was: Str) -> Track {
   proved require is_valid(track)
-  claim if succeeds { is_valid(result) }
+  claim if succeeds { is_valid(result) and result.speaker == track.speaker }
   claim if succeeds { result.boundaries == track.boundaries }
   claim if succeeds { keeps_labels(track, result, was) }
 
@@ -28,7 +28,7 @@ pub fn relabel(track: Track, target: Place, label: Str, was: Str) -> Track {
 pub fn remove(track: Track, target: Place) -> Track {
   proved require is_valid(track)
   claim if succeeds { adds_no_time(track.boundaries, result.boundaries) }
-  claim if succeeds { is_valid(result) }
+  claim if succeeds { is_valid(result) and result.speaker == track.speaker }
   claim if succeeds { keeps_labels(track, result, "") }
 
   doomed = track.at(target)

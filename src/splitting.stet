@@ -15,7 +15,7 @@ pub type Cut =
 // the second half.
 pub fn split(track: Track, target: Place, cut: Cut, tail: Str) -> Track {
   proved require is_valid(track)
-  claim if succeeds { is_valid(result) }
+  claim if succeeds { is_valid(result) and result.speaker == track.speaker }
   claim if succeeds { same_writing(track, result) }
 
   if target.tier == :translation { fail Refusal.follows_utterance }
