@@ -3,6 +3,7 @@
 // A *slot* is where a new boundary could go: slot 3 is between boundaries 2 and 3.
 import ./labels { labels_on, same_labels }
 import ./layers { is_layered, never_overlap, times_rise, uses_every_boundary }
+import ./rows { same_rows }
 import ./times { Millis, adds_no_time }
 import ./tracks { Annotation, Place, Tier, Track, is_in_use, touches }
 
@@ -86,6 +87,7 @@ pub fn drop_unused(edit track: Track) {
   claim if times_rise(old track.boundaries) { times_rise(track.boundaries) }
   claim same_labels(old track, track)
   claim adds_no_time(old track.boundaries, track.boundaries)
+  claim if is_layered(old track) { same_rows(old track, track) }
 
   var kept = List<Millis?>(), new_positions = List<Size>()
   is_used = track.boundaries_in_use()
@@ -97,6 +99,10 @@ pub fn drop_unused(edit track: Track) {
     }
 
     invariant every done in 0..at { new_positions[done] + Int(is_used[done]) <= kept.size }
+    invariant every done in 0..at {
+      if is_used[done] { kept[new_positions[done]] == track.boundaries[done] }
+    }
+
     invariant every later in 0..at {
       every earlier in 0..later {
         new_positions[earlier] + Int(is_used[earlier]) <= new_positions[later]

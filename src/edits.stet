@@ -49,6 +49,9 @@ pub fn apply(track: Track, target: Place?, change: Edit) -> Track {
     }
   }
 
+  // The edit does just what was asked, so each other label and time stays with its annotation.
+  claim if succeeds { is_carried_out(track, result, target, change) }
+
   match change {
     :add(start, end, label) => adding.add(track, target, start, end, label)
     :divide(parts) => adding.divide(track, annotation(target), parts)
@@ -64,6 +67,15 @@ pub fn apply(track: Track, target: Place?, change: Edit) -> Track {
 }
 
 fn annotation(target: Place?) -> Place { target else fail Refusal.not_an_annotation }
+
+spec fn is_carried_out(before: Track, after: Track, target: Place?, change: Edit) -> Bool {
+  place = target else return change is :add(_, _, _)
+  match change {
+    :relabel(label, _) => removing.is_relabeled(before, after, place, label)
+    :remove => removing.is_removed(before, after, place)
+    else => true
+  }
+}
 
 spec fn gives_time(change: Edit, track: Track, time: Millis) -> Bool {
   match change {
