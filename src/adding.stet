@@ -1,8 +1,9 @@
 // Edits that make new annotations.
 import ./boundaries
 import ./labels { keeps_labels }
-import ./layers { is_layered, is_valid }
+import ./layers { in_order, is_layered, is_valid }
 import ./refusals { Refusal, name }
+import ./rows { Row, is_one_step, row_of, rows_on, splice_is_at, spliced }
 import ./times { Millis, adds_no_time }
 import ./tracks { Annotation, Place, Tier, Track, is_in_use, touches }
 
@@ -86,10 +87,29 @@ pub fn divide(track: Track, parent: Place, part_labels: [Text]) -> Track {
   claim if succeeds { is_valid(result) and result.speaker == track.speaker }
   claim if succeeds { adds_no_time(track.boundaries, result.boundaries) }
   claim if succeeds { keeps_labels(track, result, "") }
+  claim if succeeds { is_divided(track, result, parent, part_labels) }
   require not part_labels.is_empty()
 
   tier = parts_tier(parent)
   if track.inside(parent, tier).first() is some(part) { fail Refusal.overlaps(name(track, part)) }
+
+  proof is_one_step(track, parent, tier)
+  fill(track, parent, tier, part_labels)
+}
+
+// Puts parts on `tier` across `parent`, which has no boundary inside it.
+fn fill(track: Track, parent: Place, tier: Tier, part_labels: [Text]) -> Track {
+  proved require is_valid(track) and parent.tier.parts() == tier and part_labels.size > 0
+  proved require parent.index < track.on(parent.tier).size
+    and track.at(parent).end == track.at(parent).start + 1
+  proved require every each in track.on(tier) {
+    each.end <= track.at(parent).start or track.at(parent).end <= each.start
+  }
+
+  claim is_valid(result) and result.speaker == track.speaker
+  claim adds_no_time(track.boundaries, result.boundaries)
+  claim keeps_labels(track, result, "")
+  claim is_divided(track, result, parent, part_labels)
 
   start = track.at(parent).start
   index = track.on(tier).partition_point(each => each.start < start)
@@ -102,7 +122,13 @@ pub fn divide(track: Track, parent: Place, part_labels: [Text]) -> Track {
   var edited = copy track
   boundaries.insert(edit edited, start + 1, List<Millis?>.filled(part_labels.size - 1, none))
   spec spaced = edited
+  prove every at, each in track.on(tier) {
+    (each.end <= start) == (at < index) and (start + 1 <= each.start) == (index <= at)
+  }
+
   edited.on(tier) = edited.on(tier)[..index] + parts + edited.on(tier)[index..]
+  prove in_order(edited.on(tier))
+  prove is_layered(edited)
   prove every at in start..start + part_labels.size {
     edited.on(tier)[index + at - start].start == at and touches(edited.on(tier), at)
   }
@@ -112,7 +138,39 @@ pub fn divide(track: Track, parent: Place, part_labels: [Text]) -> Track {
   }
 
   prove every at in 0..edited.boundaries.size { is_in_use(edited, at) }
+  proof splice_is_at(track, tier, start, start + 1, index, index)
+  prove rows_on(edited, tier)
+    == rows_on(spaced, tier)[..index]
+      + part_rows(track, parent, part_labels)
+      + rows_on(spaced, tier)[index..]
   edited
+}
+
+// The parts are where the parent is, and every other annotation has the label and times that it
+// had.
+pub spec fn is_divided(before: Track, after: Track, parent: Place, part_labels: [Text]) -> Bool {
+  opaque
+
+  span = before.at(parent)
+  (parent.tier == :utterance or parent.tier == :word) and every tier: Tier {
+    rows_on(after, tier)
+      == if (parent.tier == :utterance and tier == :word)
+          or (parent.tier == :word and tier == :sound) {
+            spliced(before, tier, span.start, span.end, part_rows(before, parent, part_labels))
+          } else {
+            rows_on(before, tier)
+          }
+  }
+}
+
+// Only the parent's own edges have a time.
+spec fn part_rows(track: Track, parent: Place, part_labels: [Text]) -> [Row] {
+  whole = row_of(track.boundaries, track.at(parent))
+  range_list(0, part_labels.size).map(n => Row {
+    start: if n == 0 { whole.start } else { none },
+    end: if n == part_labels.size - 1 { whole.end } else { none },
+    label: part_labels[n].bytes,
+  })
 }
 
 pub fn translate(track: Track, utterance: Place, label: Str) -> Track {
@@ -120,6 +178,7 @@ pub fn translate(track: Track, utterance: Place, label: Str) -> Track {
   claim if succeeds { is_valid(result) and result.speaker == track.speaker }
   claim if succeeds { result.boundaries == track.boundaries }
   claim if succeeds { keeps_labels(track, result, "") }
+  claim if succeeds { is_translated(track, result, utterance, label) }
 
   if utterance.tier != :utterance { fail Refusal.not_an_utterance }
   if track.inside(utterance, :translation).first() is some(other) {
@@ -131,4 +190,18 @@ pub fn translate(track: Track, utterance: Place, label: Str) -> Track {
   var edited = copy track
   edited.on(:translation).insert(index, Annotation { ..parent, label })
   edited
+}
+
+// There's one more translation, on that utterance, and nothing else has changed.
+pub spec fn is_translated(before: Track, after: Track, utterance: Place, label: Str) -> Bool {
+  opaque
+
+  added = Annotation { ..before.at(utterance), label }
+  earlier = before.on(:translation)
+  utterance.tier == :utterance
+    and after.boundaries == before.boundaries
+    and (every tier: Tier { tier == :translation or after.on(tier) == before.on(tier) })
+    and any at in 0..earlier.size + 1 {
+      after.on(:translation) == earlier[..at] + [added] + earlier[at..]
+    }
 }

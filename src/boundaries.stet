@@ -38,7 +38,7 @@ pub fn insert(edit track: Track, slot: Size, added: [Millis?]) {
     made_room((old track).tiers[at], track.tiers[at], slot, added.size)
   }
 
-  claim if is_layered(old track) { is_layered(track) }
+  claim if is_layered(old track) { is_layered(track) and same_rows(old track, track) }
   claim same_labels(old track, track)
   claim if uses_every_boundary(old track) {
     every at in 0..track.boundaries.size { slot <= at < slot + added.size or is_in_use(track, at) }

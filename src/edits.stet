@@ -71,6 +71,8 @@ fn annotation(target: Place?) -> Place { target else fail Refusal.not_an_annotat
 spec fn is_carried_out(before: Track, after: Track, target: Place?, change: Edit) -> Bool {
   place = target else return change is :add(_, _, _)
   match change {
+    :divide(parts) => adding.is_divided(before, after, place, parts)
+    :translate(label) => adding.is_translated(before, after, place, label)
     :relabel(label, _) => removing.is_relabeled(before, after, place, label)
     :remove => removing.is_removed(before, after, place)
     else => true

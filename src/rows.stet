@@ -3,8 +3,9 @@
 // Edits renumber the boundary table, so these claims compare *rows*, which have an annotation's
 // label and measured times. A tier's rows are in order, so no label or time can move to another
 // annotation without changing them.
+import ./layers { is_layered, is_valid }
 import ./times { Millis }
-import ./tracks { Annotation, Place, Tier, Track }
+import ./tracks { Annotation, Place, Tier, Track, is_in_use, touches }
 
 pub spec data Row { start: Millis?, end: Millis?, label: [u8] }
 
@@ -26,9 +27,97 @@ pub spec fn same_rows(before: Track, after: Track) -> Bool {
   every tier: Tier { rows_on(after, tier) == rows_on(before, tier) }
 }
 
+// The rows of `tier`, with `middle` in place of whatever lay between two boundaries.
+pub spec fn spliced(track: Track, tier: Tier, start: Int, end: Int, middle: [Row]) -> [Row] {
+  rows_of(track.boundaries, track.on(tier).filter(each => each.end <= start))
+    + middle
+    + rows_of(track.boundaries, track.on(tier).filter(each => end <= each.start))
+}
+
 // Says whether `each`, which is on `tier`, is `top` itself or depends on it.
 pub spec fn is_in_family(track: Track, top: Place, tier: Tier, each: Annotation) -> Bool {
   (tier == top.tier or top.tier == :utterance or (top.tier == :word and tier == :sound))
     and track.at(top).start <= each.start
     and each.end <= track.at(top).end
+}
+
+// The annotations on each side of a splice are a run at that end of the tier.
+pub proof fn splice_is_at(track: Track, tier: Tier, start: Int, end: Int, from: Int, to: Int) {
+  require 0 <= from <= to <= track.on(tier).size
+  require every at, each in track.on(tier) {
+    (each.end <= start) == (at < from) and (end <= each.start) == (to <= at)
+  }
+
+  claim rows_of(track.boundaries, track.on(tier).filter(each => each.end <= start))
+    == rows_on(track, tier)[..from]
+  claim rows_of(track.boundaries, track.on(tier).filter(each => end <= each.start))
+    == rows_on(track, tier)[to..]
+
+  all = track.on(tier)
+  prove all == all[..from] + all[from..] and all == all[..to] + all[to..]
+  filter_join(all[..from], all[from..], each => each.end <= start)
+  filter_all(all[..from], each => each.end <= start)
+  filter_none(all[from..], each => each.end <= start)
+  filter_join(all[..to], all[to..], each => end <= each.start)
+  filter_none(all[..to], each => end <= each.start)
+  filter_all(all[to..], each => end <= each.start)
+}
+
+// Annotations never cross, so one that meets `top` is in its family or else is all around it.
+pub proof fn nests(track: Track, top: Place, tier: Tier, each: Annotation) {
+  require is_layered(track) and top.index < track.on(top.tier).size and top.tier != :translation
+  require track.on(tier).has(each)
+  require each.start < track.at(top).end and track.at(top).start < each.end
+  claim if tier.follows(top.tier) {
+    is_in_family(track, top, tier, each)
+  } else {
+    each.start <= track.at(top).start and track.at(top).end <= each.end
+  }
+
+  prove every sound in track.on(:sound) {
+    any utterance in track.on(:utterance) {
+      utterance.start <= sound.start and sound.end <= utterance.end
+    }
+  }
+
+  prove if tier.follows(top.tier) {
+    is_in_family(track, top, tier, each)
+  } else {
+    each.start <= track.at(top).start and track.at(top).end <= each.end
+  } by {
+    cases tier
+    cases top.tier
+  }
+}
+
+// With no parts, there's nothing that a boundary inside an annotation could belong to.
+pub proof fn is_one_step(track: Track, top: Place, parts: Tier) {
+  require is_valid(track) and top.index < track.on(top.tier).size and top.tier.parts() == parts
+  require every each in track.on(parts) { not is_in_family(track, top, parts, each) }
+  claim track.at(top).end == track.at(top).start + 1
+  claim every each in track.on(parts) {
+    each.end <= track.at(top).start or track.at(top).end <= each.start
+  }
+
+  inner = track.at(top).start + 1
+  if inner < track.at(top).end {
+    prove is_in_use(track, inner)
+    prove every each in track.on(parts) {
+      each.end <= track.at(top).start or track.at(top).end <= each.start
+    } by {
+      if each.start < track.at(top).end and track.at(top).start < each.end {
+        nests(track, top, parts, each)
+      }
+    }
+
+    prove every tier: Tier {
+      every each in track.on(tier) { each.start != inner and each.end != inner }
+    } by {
+      if each.start == inner or each.end == inner { nests(track, top, tier, each) }
+      cases tier
+    }
+
+    prove not touches(track.on(:utterance), inner) and not touches(track.on(:word), inner)
+    prove not touches(track.on(:sound), inner) and not touches(track.on(:translation), inner)
+  }
 }
