@@ -75,6 +75,7 @@ spec fn is_carried_out(before: Track, after: Track, target: Place?, change: Edit
     :translate(label) => adding.is_translated(before, after, place, label)
     :relabel(label, _) => removing.is_relabeled(before, after, place, label)
     :remove => removing.is_removed(before, after, place)
+    :split(cut, tail) => splitting.is_split(before, after, place, cut, tail)
     else => true
   }
 }

@@ -4,7 +4,7 @@ import ./labels { labels_on, same_labels }
 import ./layers { is_layered, is_valid, uses_every_boundary }
 import ./refusals { Refusal, name }
 import ./times { Millis, adds_no_time }
-import ./tracks { Annotation, Place, Tier, Track }
+import ./tracks { Annotation, Place, Tier, Track, is_in_use }
 
 // What's to become of an annotation's start or end.
 pub type Edge = stays | goes_to(Millis) | loses_its_time
@@ -112,8 +112,25 @@ fn detach_start(edit track: Track, top: Tier, start: Size) {
   if not is_shared { return }
 
   boundaries.insert(edit track, start + 1, [track.boundaries[start]])
+  spec spaced = track
   for tier in Tier.all {
     if tier.follows(top) { replace_start(edit track.on(tier), start, start + 1) }
+  }
+
+  prove every tier: Tier {
+    track.on(tier).size == spaced.on(tier).size and every at, each in spaced.on(tier) {
+      track.on(tier)[at].end == each.end
+        and track.on(tier)[at].start
+          == if each.start == start and tier.follows(top) { start + 1 } else { each.start }
+    }
+  } by {
+    cases tier
+  }
+
+  prove is_layered(track)
+  prove is_in_use(track, start) and is_in_use(track, start + 1)
+  prove every at: Int {
+    if at != start and is_in_use(spaced, at) { is_in_use(track, at) }
   }
 }
 
@@ -131,8 +148,25 @@ fn detach_end(edit track: Track, top: Tier, end: Size) {
   if not is_shared { return }
 
   boundaries.insert(edit track, end, [track.boundaries[end]])
+  spec spaced = track
   for tier in Tier.all {
     if tier.follows(top) { replace_end(edit track.on(tier), end + 1, end) }
+  }
+
+  prove every tier: Tier {
+    track.on(tier).size == spaced.on(tier).size and every at, each in spaced.on(tier) {
+      track.on(tier)[at].start == each.start
+        and track.on(tier)[at].end
+          == if each.end == end + 1 and tier.follows(top) { end } else { each.end }
+    }
+  } by {
+    cases tier
+  }
+
+  prove is_layered(track)
+  prove is_in_use(track, end) and is_in_use(track, end + 1)
+  prove every at: Int {
+    if at != end + 1 and is_in_use(spaced, at) { is_in_use(track, at) }
   }
 }
 

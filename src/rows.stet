@@ -27,6 +27,10 @@ pub spec fn same_rows(before: Track, after: Track) -> Bool {
   every tier: Tier { rows_on(after, tier) == rows_on(before, tier) }
 }
 
+pub spec fn family_on(track: Track, top: Place, tier: Tier) -> [Annotation] {
+  track.on(tier).filter(each => is_in_family(track, top, tier, each))
+}
+
 // The rows of `tier`, with `middle` in place of whatever lay between two boundaries.
 pub spec fn spliced(track: Track, tier: Tier, start: Int, end: Int, middle: [Row]) -> [Row] {
   rows_of(track.boundaries, track.on(tier).filter(each => each.end <= start))
@@ -36,9 +40,10 @@ pub spec fn spliced(track: Track, tier: Tier, start: Int, end: Int, middle: [Row
 
 // Says whether `each`, which is on `tier`, is `top` itself or depends on it.
 pub spec fn is_in_family(track: Track, top: Place, tier: Tier, each: Annotation) -> Bool {
+  span = track.on(top.tier).get(top.index) else return false
   (tier == top.tier or top.tier == :utterance or (top.tier == :word and tier == :sound))
-    and track.at(top).start <= each.start
-    and each.end <= track.at(top).end
+    and span.start <= each.start
+    and each.end <= span.end
 }
 
 // The annotations on each side of a splice are a run at that end of the tier.
@@ -53,14 +58,31 @@ pub proof fn splice_is_at(track: Track, tier: Tier, start: Int, end: Int, from: 
   claim rows_of(track.boundaries, track.on(tier).filter(each => end <= each.start))
     == rows_on(track, tier)[to..]
 
-  all = track.on(tier)
-  prove all == all[..from] + all[from..] and all == all[..to] + all[to..]
-  filter_join(all[..from], all[from..], each => each.end <= start)
-  filter_all(all[..from], each => each.end <= start)
-  filter_none(all[from..], each => each.end <= start)
-  filter_join(all[..to], all[to..], each => end <= each.start)
-  filter_none(all[..to], each => end <= each.start)
-  filter_all(all[to..], each => end <= each.start)
+  filter_is_run(track.on(tier), each => each.end <= start, 0, from)
+  filter_is_run(track.on(tier), each => end <= each.start, to, track.on(tier).size)
+}
+
+pub proof fn family_is_at(track: Track, top: Place, tier: Tier, from: Int, to: Int) {
+  require 0 <= from <= to <= track.on(tier).size
+  require every at, each in track.on(tier) {
+    is_in_family(track, top, tier, each) == (from <= at < to)
+  }
+
+  claim family_on(track, top, tier) == track.on(tier)[from..to]
+
+  filter_is_run(track.on(tier), each => is_in_family(track, top, tier, each), from, to)
+}
+
+proof fn filter_is_run(all: [Annotation], passes: fn(Annotation) -> Bool, from: Int, to: Int) {
+  require 0 <= from <= to <= all.size
+  require every at, each in all { passes(each) == (from <= at < to) }
+  claim all.filter(passes) == all[from..to]
+
+  prove all == all[..from] + all[from..to] + all[to..]
+
+  filter_none(all[..from], passes)
+  filter_all(all[from..to], passes)
+  filter_none(all[to..], passes)
 }
 
 // Annotations never cross, so one that meets `top` is in its family or else is all around it.

@@ -1,8 +1,11 @@
 // Splitting an annotation in two.
 import ./boundaries
-import ./labels { same_labels, same_writing, without_spaces, writing, writing_is_local }
-import ./layers { in_order, is_layered, is_valid, times_rise }
+import ./labels { labels_on, same_labels, same_writing, without_spaces, writing, writing_is_local }
+import ./layers { in_order, is_layered, is_valid, times_rise, uses_every_boundary }
 import ./refusals { Refusal, name }
+import ./rows {
+  Row, family_on, family_is_at, is_in_family, nests, row_of, rows_on, same_rows, time_at,
+}
 import ./times { Millis }
 import ./tracks { Annotation, Place, Tier, Track, is_in_use }
 
@@ -17,6 +20,14 @@ pub fn split(track: Track, target: Place, cut: Cut, tail: Str) -> Track {
   proved require is_valid(track)
   claim if succeeds { is_valid(result) and result.speaker == track.speaker }
   claim if succeeds { same_writing(track, result) }
+  claim if succeeds { is_split(track, result, target, cut, tail) }
+  claim if succeeds {
+    every boundary in result.boundaries {
+      if boundary is some(time) {
+        track.boundaries.has(time) or (cut is :at(given) and time == given)
+      }
+    }
+  }
 
   if target.tier == :translation { fail Refusal.follows_utterance }
   head = head_of(track.at(target).label, tail) else fail Refusal.not_the_tail(name(track, target))
@@ -27,23 +38,206 @@ pub fn split(track: Track, target: Place, cut: Cut, tail: Str) -> Track {
     fail Refusal.cut_outside(name(track, target))
   }
 
-  cut_in_two(edit edited.on(target.tier), target.index, boundary, head, tail)
-  if target.tier == :utterance {
-    if running_across(edited.on(:translation), boundary) is some(index) {
-      edited.on(:translation)[index].end = boundary
-    }
-
-    cut_child(edit edited, :word, boundary, track)
+  prove edited.at(target).label == track.at(target).label
+  spec spaced = edited
+  cut_tiers(edit edited, target, boundary, head, tail, track)
+  prove same_writing(track, spaced)
+  prove every tier: Tier { rows_on(spaced, tier) == rows_on(track, tier) }
+  prove every tier: Tier {
+    is_split_on(track, edited, target, tier, cut_time(track, target, cut), head.bytes, tail.bytes)
+  } by {
+    prove is_split_on(
+      spaced,
+      edited,
+      target,
+      tier,
+      cut_time(track, target, cut),
+      head.bytes,
+      tail.bytes,
+    )
+    cases tier
   }
 
-  if target.tier != :sound { cut_child(edit edited, :sound, boundary, track) }
   edited
+}
+
+// The target is in two halves that meet at the cut. Every other annotation has the label and times
+// that it had, apart from the target's translation and any unlabeled part that ran across the cut.
+pub spec fn is_split(before: Track, after: Track, target: Place, cut: Cut, tail: Str) -> Bool {
+  opaque
+
+  label = before.at(target).label
+  head = after.at(target).label
+  is_head(label, head, tail) and every tier: Tier {
+    is_split_on(before, after, target, tier, cut_time(before, target, cut), head.bytes, tail.bytes)
+  }
+}
+
+// `label` is `head` and then `tail`, with at most spaces between them.
+spec fn is_head(label: Str, head: Str, tail: Str) -> Bool {
+  head.size + tail.size <= label.size
+    and label.bytes[..head.size] == head.bytes
+    and label.bytes[label.size - tail.size..] == tail.bytes
+    and every byte in label.bytes[head.size..label.size - tail.size] { byte.is_space() }
+}
+
+spec fn cut_time(track: Track, target: Place, cut: Cut) -> Millis? {
+  match cut {
+    :at(time) => time
+    :unmeasured => none
+    :before_part(number) => {
+      parts = family_on(track, target, if target.tier == :utterance { :word } else { :sound })
+      time_at(track.boundaries, (try parts.get(number - 1)).start)
+    }
+  }
+}
+
+spec fn is_split_on(
+  before: Track,
+  after: Track,
+  target: Place,
+  tier: Tier,
+  time: Millis?,
+  head: [u8],
+  tail: [u8],
+) -> Bool {
+  was = rows_on(before, tier)
+  now = rows_on(after, tier)
+  if tier == target.tier {
+    return target.index < was.size and now == halved(was, target.index, time, head, tail)
+  }
+
+  if tier == :translation {
+    return now.size == was.size and every index, each in before.on(tier) {
+      now[index]
+        == if is_in_family(before, target, tier, each) {
+          Row { ..was[index], end: time }
+        } else {
+          was[index]
+        }
+    }
+  }
+
+  now == was or any index, each in before.on(tier) {
+    is_in_family(before, target, tier, each)
+      and each.label == ""
+      and now == halved(was, index, time, [], [])
+  }
+}
+
+spec fn halved(all: [Row], index: Int, time: Millis?, head: [u8], tail: [u8]) -> [Row] {
+  require 0 <= index < all.size
+
+  all[..index]
+    + [Row { ..all[index], end: time, label: head }, Row { ..all[index], start: time, label: tail }]
+    + all[index + 1..]
+}
+
+// `original` is the track before it was given `boundary`, for naming what's in the way.
+fn cut_tiers(
+  edit track: Track,
+  target: Place,
+  boundary: Size,
+  head: Str,
+  tail: Str,
+  original: Track,
+) {
+  proved require is_layered(track) and target.tier != :translation
+  proved require target.index < track.on(target.tier).size
+    and track.at(target).start < boundary < track.at(target).end
+  proved require without_spaces(head) + without_spaces(tail)
+    == without_spaces(track.at(target).label)
+  proved require every at in 0..track.boundaries.size { at == boundary or is_in_use(track, at) }
+  claim track.boundaries == (old track).boundaries and track.speaker == (old track).speaker
+  claim if succeeds { is_layered(track) }
+  claim if succeeds { uses_every_boundary(track) }
+  claim if succeeds { same_writing(old track, track) }
+  claim if succeeds { track.at(target).label == head }
+  claim if succeeds {
+    every tier: Tier {
+      is_split_on(
+        old track,
+        track,
+        target,
+        tier,
+        track.boundaries[boundary],
+        head.bytes,
+        tail.bytes,
+      )
+    }
+  }
+
+  proof {
+    prove every tier: Tier {
+      every each in track.on(tier) {
+        if tier.follows(target.tier) and each.start < boundary < each.end {
+          is_in_family(track, target, tier, each)
+        }
+      }
+    } by {
+      if each.start < boundary < each.end { nests(track, target, tier, each) }
+    }
+
+    prove every each in track.on(:translation) {
+      if is_in_family(track, target, :translation, each) { each.start < boundary < each.end }
+    }
+  }
+
+  cut_in_two(edit track.on(target.tier), target.index, boundary, head, tail)
+  if target.tier == :utterance {
+    if running_across(track.on(:translation), boundary) is some(index) {
+      track.on(:translation)[index].end = boundary
+    }
+
+    prove labels_on(track.on(:translation)) == labels_on((old track).on(:translation))
+    prove same_writing(old track, track)
+    cut_child(edit track, :word, boundary, original)
+  }
+
+  if target.tier != :sound { cut_child(edit track, :sound, boundary, original) }
+  prove is_split_on(
+    old track,
+    track,
+    target,
+    :utterance,
+    track.boundaries[boundary],
+    head.bytes,
+    tail.bytes,
+  )
+  prove is_split_on(
+    old track,
+    track,
+    target,
+    :word,
+    track.boundaries[boundary],
+    head.bytes,
+    tail.bytes,
+  )
+  prove is_split_on(
+    old track,
+    track,
+    target,
+    :sound,
+    track.boundaries[boundary],
+    head.bytes,
+    tail.bytes,
+  )
+  prove is_split_on(
+    old track,
+    track,
+    target,
+    :translation,
+    track.boundaries[boundary],
+    head.bytes,
+    tail.bytes,
+  )
 }
 
 // Returns what's left of `label` without `tail`, or the space before it.
 fn head_of(label: Str, tail: Str) -> Str? {
   claim if result is some(head) {
     without_spaces(head) + without_spaces(tail) == without_spaces(label)
+      and is_head(label, head, tail)
   }
 
   if tail.is_empty() { return label }
@@ -61,6 +255,11 @@ fn cut_child(edit track: Track, tier: Tier, boundary: Size, original: Track) {
   claim track.boundaries == (old track).boundaries
   claim every other: Tier { other == tier or track.on(other) == (old track).on(other) }
   claim same_writing(old track, track)
+  claim track.on(tier) == (old track).on(tier) or any index, each in (old track).on(tier) {
+    each.start < boundary < each.end
+      and each.label == ""
+      and is_halved((old track).on(tier), track.on(tier), index, boundary, "", "")
+  }
 
   index = running_across(track.on(tier), boundary) else return
   if not track.on(tier)[index].label.is_empty() {
@@ -86,6 +285,24 @@ spec fn is_cut(before: [Annotation], after: [Annotation], boundary: Int) -> Bool
     }
 }
 
+spec fn is_halved(
+  before: [Annotation],
+  after: [Annotation],
+  index: Int,
+  boundary: Size,
+  head: Str,
+  tail: Str,
+) -> Bool {
+  0 <= index < before.size
+    and after
+      == before[..index]
+        + [
+          Annotation { ..before[index], end: boundary, label: head },
+          Annotation { ..before[index], start: boundary, label: tail },
+        ]
+        + before[index + 1..]
+}
+
 spec fn has_span(tier: [Annotation], start: Int, end: Int) -> Bool {
   any each in tier { each.start == start and each.end == end }
 }
@@ -99,6 +316,7 @@ fn cut_in_two(edit tier: List<Annotation>, index: Size, boundary: Size, head: St
     and index < tier.size
     and tier[index].start < boundary < tier[index].end
   claim is_cut(old tier, tier, boundary)
+  claim is_halved(old tier, tier, index, boundary, head, tail)
   claim if without_spaces(head) + without_spaces(tail) == without_spaces((old tier)[index].label) {
     writing(tier) == writing(old tier)
   }
@@ -116,7 +334,17 @@ fn find_or_make_boundary(edit track: Track, target: Place, cut: Cut) -> Size {
     every at in 0..track.boundaries.size { at == result or is_in_use(track, at) }
   }
 
-  claim same_labels(old track, track)
+  claim same_labels(old track, track) and same_rows(old track, track)
+  claim if succeeds {
+    time_at(track.boundaries, result) == cut_time(old track, target, cut)
+  }
+
+  claim every tier: Tier {
+    track.on(tier).size == (old track).on(tier).size and every index in 0..track.on(tier).size {
+      is_in_family(track, target, tier, track.on(tier)[index])
+        == is_in_family(old track, target, tier, (old track).on(tier)[index])
+    }
+  }
 
   start = track.at(target).start
   end = track.at(target).end
@@ -134,6 +362,7 @@ fn find_or_make_boundary(edit track: Track, target: Place, cut: Cut) -> Size {
     :before_part(number) => {
       parts = track.parts_of(target)
       if not 1 <= number <= parts.size { fail Refusal.no_such_part(number, name(track, target)) }
+      proof family_is_at(track, target, parts[0].tier, parts[0].index, parts[0].index + parts.size)
       track.at(parts[number - 1]).start
     }
     :unmeasured => {
