@@ -138,7 +138,7 @@ fn fill(track: Track, parent: Place, tier: Tier, part_labels: [Text]) -> Track {
   }
 
   prove every at in 0..edited.boundaries.size { is_in_use(edited, at) }
-  proof splice_is_at(track, tier, start, start + 1, index, index)
+  proof splice_is_at(track.on(tier), start, start + 1, index, index)
   prove rows_on(edited, tier)
     == rows_on(spaced, tier)[..index]
       + part_rows(track, parent, part_labels)
@@ -156,7 +156,13 @@ pub spec fn is_divided(before: Track, after: Track, parent: Place, part_labels: 
     rows_on(after, tier)
       == if (parent.tier == :utterance and tier == :word)
           or (parent.tier == :word and tier == :sound) {
-            spliced(before, tier, span.start, span.end, part_rows(before, parent, part_labels))
+            spliced(
+              before.boundaries,
+              before.on(tier),
+              span.start,
+              span.end,
+              part_rows(before, parent, part_labels),
+            )
           } else {
             rows_on(before, tier)
           }

@@ -76,6 +76,7 @@ spec fn is_carried_out(before: Track, after: Track, target: Place?, change: Edit
     :relabel(label, _) => removing.is_relabeled(before, after, place, label)
     :remove => removing.is_removed(before, after, place)
     :split(cut, tail) => splitting.is_split(before, after, place, cut, tail)
+    :join => joining.is_joined(before, after, place)
     else => true
   }
 }

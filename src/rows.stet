@@ -3,7 +3,7 @@
 // Edits renumber the boundary table, so these claims compare *rows*, which have an annotation's
 // label and measured times. A tier's rows are in order, so no label or time can move to another
 // annotation without changing them.
-import ./layers { is_layered, is_valid }
+import ./layers { in_order, is_layered, is_valid }
 import ./times { Millis }
 import ./tracks { Annotation, Place, Tier, Track, is_in_use, touches }
 
@@ -31,11 +31,21 @@ pub spec fn family_on(track: Track, top: Place, tier: Tier) -> [Annotation] {
   track.on(tier).filter(each => is_in_family(track, top, tier, each))
 }
 
+pub spec fn within(tier: [Annotation], start: Int, end: Int) -> [Annotation] {
+  tier.filter(each => start <= each.start and each.end <= end)
+}
+
 // The rows of `tier`, with `middle` in place of whatever lay between two boundaries.
-pub spec fn spliced(track: Track, tier: Tier, start: Int, end: Int, middle: [Row]) -> [Row] {
-  rows_of(track.boundaries, track.on(tier).filter(each => each.end <= start))
+pub spec fn spliced(
+  table: [Millis?],
+  tier: [Annotation],
+  start: Int,
+  end: Int,
+  middle: [Row],
+) -> [Row] {
+  rows_of(table, tier.filter(each => each.end <= start))
     + middle
-    + rows_of(track.boundaries, track.on(tier).filter(each => end <= each.start))
+    + rows_of(table, tier.filter(each => end <= each.start))
 }
 
 // Says whether `each`, which is on `tier`, is `top` itself or depends on it.
@@ -46,20 +56,21 @@ pub spec fn is_in_family(track: Track, top: Place, tier: Tier, each: Annotation)
     and each.end <= span.end
 }
 
-// The annotations on each side of a splice are a run at that end of the tier.
-pub proof fn splice_is_at(track: Track, tier: Tier, start: Int, end: Int, from: Int, to: Int) {
-  require 0 <= from <= to <= track.on(tier).size
-  require every at, each in track.on(tier) {
+// The annotations before a splice, within it and after it are three runs of the tier.
+pub proof fn splice_is_at(tier: [Annotation], start: Int, end: Int, from: Int, to: Int) {
+  require in_order(tier) and start < end and 0 <= from <= to <= tier.size
+  require every at, each in tier {
     (each.end <= start) == (at < from) and (end <= each.start) == (to <= at)
   }
 
-  claim rows_of(track.boundaries, track.on(tier).filter(each => each.end <= start))
-    == rows_on(track, tier)[..from]
-  claim rows_of(track.boundaries, track.on(tier).filter(each => end <= each.start))
-    == rows_on(track, tier)[to..]
+  require every each in tier[from..to] { start <= each.start and each.end <= end }
+  claim tier.filter(each => each.end <= start) == tier[..from]
+  claim within(tier, start, end) == tier[from..to]
+  claim tier.filter(each => end <= each.start) == tier[to..]
 
-  filter_is_run(track.on(tier), each => each.end <= start, 0, from)
-  filter_is_run(track.on(tier), each => end <= each.start, to, track.on(tier).size)
+  filter_is_run(tier, each => each.end <= start, 0, from)
+  filter_is_run(tier, each => start <= each.start and each.end <= end, from, to)
+  filter_is_run(tier, each => end <= each.start, to, tier.size)
 }
 
 pub proof fn family_is_at(track: Track, top: Place, tier: Tier, from: Int, to: Int) {
