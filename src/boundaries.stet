@@ -1,9 +1,11 @@
 // Changes to the boundary table. Each one renumbers the annotations on every tier to match.
 //
 // A *slot* is where a new boundary could go: slot 3 is between boundaries 2 and 3.
+part proofs/boundaries
+
 import ./labels { labels_on, same_labels }
-import ./layers { is_layered, never_overlap, times_rise, uses_every_boundary }
-import ./rows { same_rows }
+import ./layers { is_layered, keeps_parents, never_overlap, times_rise, uses_every_boundary }
+import ./rows { same_rows, time_at }
 import ./times { Millis, adds_no_time }
 import ./tracks { Annotation, Place, Tier, Track, is_in_use, touches }
 
@@ -70,7 +72,14 @@ fn merge(edit track: Track, first: Size, last: Size) {
 
   claim is_layered(track)
   claim if uses_every_boundary(old track) { uses_every_boundary(track) }
-  claim same_labels(old track, track)
+  claim same_labels(old track, track) and keeps_parents(old track, track)
+  claim track.boundaries == (old track).boundaries[..first + 1] + (old track).boundaries[last + 1..]
+  claim every tier: Tier {
+    track.on(tier).size == (old track).on(tier).size and every index, each in (old track).on(tier) {
+      track.on(tier)[index].start == merged(each.start, first, last)
+        and track.on(tier)[index].end == merged(each.end, first, last)
+    }
+  }
 
   renumber(edit track, at => if at <= last { min(at, first) } else { at - (last - first) })
   track.boundaries.remove_range(first + 1, last + 1)
@@ -127,12 +136,26 @@ pub data Clash { first: Size, second: Size }
 fn find_clash(table: [Millis?]) -> Clash? {
   claim if result is some(clash) {
     clash.first < clash.second < table.size
+      and table[clash.first] is some(a)
+      and table[clash.second] is some(b)
+      and a >= b
+      and (every at in clash.first + 1..clash.second { table[at] is none })
+      and times_rise(table[..clash.second])
   } else {
     times_rise(table)
   }
 
   var previous: (Size, Millis)? = none
   for at, boundary in table {
+    invariant times_rise(table[..at])
+    invariant if previous is some((first, first_time)) {
+      first < at
+        and table[first] == first_time
+        and every later in first + 1..at { table[later] is none }
+    } else {
+      every earlier in 0..at { table[earlier] is none }
+    }
+
     time = boundary else continue
     if previous is some((first, first_time)) and first_time >= time {
       return Clash { first, second: at }
@@ -153,9 +176,37 @@ pub fn settle(edit track: Track) -> Clash? {
   claim if result is none { times_rise(track.boundaries) }
   claim same_labels(old track, track)
   claim adds_no_time(old track.boundaries, track.boundaries)
+  claim keeps_parents(old track, track)
+  claim is_settled(old track, track)
 
   size_before = track.boundaries.size
+
+  // Clashes are found from the left, so the table past the latest merge is as it was.
+  spec var latest = 0
   loop {
+    invariant is_layered(track) and uses_every_boundary(track)
+    invariant keeps_parents(old track, track)
+    invariant is_merged_up_to((old track).boundaries, track.boundaries, latest)
+    invariant every tier: Tier {
+      track.on(tier).size == (old track).on(tier).size
+        and every index, each in (old track).on(tier) {
+          is_followed(
+            (old track).boundaries,
+            track.boundaries,
+            latest,
+            each.start,
+            track.on(tier)[index].start,
+          )
+            and is_followed(
+              (old track).boundaries,
+              track.boundaries,
+              latest,
+              each.end,
+              track.on(tier)[index].end,
+            )
+        }
+    }
+
     clash = try find_clash(track.boundaries)
     is_tie = track.boundaries[clash.first] == track.boundaries[clash.second]
     has_annotation = track.tiers.any(tier => {
@@ -163,12 +214,50 @@ pub fn settle(edit track: Track) -> Clash? {
     })
 
     if has_annotation or not is_tie {
-      merged = size_before - track.boundaries.size
-      return Clash { first: clash.first + merged, second: clash.second + merged }
+      gone = size_before - track.boundaries.size
+      return Clash { first: clash.first + gone, second: clash.second + gone }
     }
 
+    spec unmerged = track.boundaries
     merge(edit track, clash.first, clash.second)
+    proof merge_is_followed(
+      (old track).boundaries,
+      unmerged,
+      track.boundaries,
+      latest,
+      clash.first,
+      clash.second,
+    )
+    spec latest = clash.first
   }
+}
+
+// Each edge of each annotation has the time that it settles to.
+pub spec fn is_settled(before: Track, after: Track) -> Bool {
+  every tier: Tier {
+    after.on(tier).size == before.on(tier).size and every index, each in before.on(tier) {
+      settles_to(
+        before.boundaries,
+        each.start,
+        time_at(after.boundaries, after.on(tier)[index].start),
+      )
+        and settles_to(
+          before.boundaries,
+          each.end,
+          time_at(after.boundaries, after.on(tier)[index].end),
+        )
+    }
+  }
+}
+
+// A boundary keeps its time. One that has none gets one only if it's on both sides of it.
+pub spec fn settles_to(table: [Millis?], boundary: Int, time: Millis?) -> Bool {
+  opaque
+
+  time == time_at(table, boundary)
+    or (time_at(table, boundary) is none
+      and (any earlier in 0..boundary { time_at(table, earlier) == time })
+      and any later in boundary + 1..table.size { time_at(table, later) == time })
 }
 
 // Returns the first and last slots that `time` could fall in, going by measured times alone. They

@@ -2,7 +2,7 @@
 import ./adding
 import ./joining
 import ./labels { keeps_labels, same_labels, same_writing }
-import ./layers { is_valid }
+import ./layers { is_valid, keeps_parents }
 import ./moving { Edge }
 import ./refusals { Refusal }
 import ./removing
@@ -42,7 +42,8 @@ pub fn apply(track: Track, target: Place?, change: Edit) -> Track {
   // No label is discarded, unless the edit spells it out.
   claim if succeeds {
     match change {
-      :move_edges(_, _, _) | :shift(_, _) => same_labels(track, result)
+      :move_edges(_, _, _) | :shift(_, _) =>
+        same_labels(track, result) and keeps_parents(track, result)
       :split(_, _) | :join => same_writing(track, result)
       :add(_, _, _) | :divide(_) | :translate(_) | :remove => keeps_labels(track, result, "")
       :relabel(_, was) => keeps_labels(track, result, was)
@@ -77,7 +78,9 @@ spec fn is_carried_out(before: Track, after: Track, target: Place?, change: Edit
     :remove => removing.is_removed(before, after, place)
     :split(cut, tail) => splitting.is_split(before, after, place, cut, tail)
     :join => joining.is_joined(before, after, place)
-    else => true
+    :move_edges(start, end, is_alone) => moving.is_moved(before, after, place, start, end, is_alone)
+    :shift(offset, is_alone) => moving.is_shifted(before, after, place, offset, is_alone)
+    :add(_, _, _) => true
   }
 }
 

@@ -1,6 +1,6 @@
 // What makes a track valid, and the check for it.
 import ./times { Millis }
-import ./tracks { Annotation, Track, is_in_use }
+import ./tracks { Annotation, Tier, Track, is_in_use }
 
 // ## The rules
 
@@ -52,6 +52,25 @@ pub spec fn uses_every_boundary(track: Track) -> Bool {
 
 pub spec fn is_valid(track: Track) -> Bool {
   times_rise(track.boundaries) and is_layered(track) and uses_every_boundary(track)
+}
+
+// Each child is still in the parent that it had, for a change that adds and removes no annotation.
+pub spec fn keeps_parents(before: Track, after: Track) -> Bool {
+  stay_together(before, after, :word, :utterance)
+    and stay_together(before, after, :sound, :word)
+    and stay_together(before, after, :translation, :utterance)
+}
+
+spec fn stay_together(before: Track, after: Track, children: Tier, parents: Tier) -> Bool {
+  after.on(children).size == before.on(children).size
+    and after.on(parents).size == before.on(parents).size
+    and every child in 0..before.on(children).size {
+      every parent in 0..before.on(parents).size {
+        if before.on(parents)[parent].contains(before.on(children)[child]) {
+          after.on(parents)[parent].contains(after.on(children)[child])
+        }
+      }
+    }
 }
 
 // ## The check, which takes one pass over each tier
