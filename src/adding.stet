@@ -1,9 +1,11 @@
 // Edits that make new annotations.
-import ./boundaries
-import ./labels { keeps_labels }
+part proofs/adding
+
+import ./boundaries { is_settled, pushed, settles_to }
+import ./labels { keeps_labels, labels_on, same_labels }
 import ./layers { in_order, is_layered, is_valid }
 import ./refusals { Refusal, name }
-import ./rows { Row, is_one_step, row_of, rows_on, splice_is_at, spliced }
+import ./rows { Row, is_one_step, row_of, rows_on, splice_is_at, spliced, time_at }
 import ./times { Millis, adds_no_time }
 import ./tracks { Annotation, Place, Tier, Track, is_in_use, touches }
 
@@ -18,6 +20,7 @@ pub fn add(track: Track, parent: Place?, start: Millis, end: Millis, label: Str)
   }
 
   claim if succeeds { keeps_labels(track, result, "") }
+  claim if succeeds { is_added(track, result, parent, start, end, label) }
 
   if end <= start { fail Refusal.ends_too_soon }
 
@@ -25,14 +28,113 @@ pub fn add(track: Track, parent: Place?, start: Millis, end: Millis, label: Str)
   slot = free_slot(track, parent, tier, start, end)
   index = track.on(tier).partition_point(each => each.end < slot)
 
+  prove is_gap(track, parent, tier, index, slot)
+
   var edited = copy track
   boundaries.insert(edit edited, slot, [start, end])
   edited.on(tier).insert(index, Annotation { start: slot, end: slot + 1, label })
+  spec unsettled = edited
   if boundaries.settle(edit edited) is some(clash) {
     fail obstacle(track, parent, tier, if clash.second <= slot { index - 1 } else { index })
   }
 
+  proof settling_keeps_the_rest(
+    track,
+    unsettled,
+    edited,
+    Place { tier, index },
+    slot,
+    start,
+    end,
+    label,
+  )
+  prove if parent is some(place) {
+    unsettled.at(place).contains(unsettled.on(tier)[index])
+      and edited.at(place).contains(edited.on(tier)[index])
+  }
+
   edited
+}
+
+// The new annotation is inside the parent, with its label and times. Every other one has the label
+// and times that it had, unless an unmeasured edge is caught between two equal times.
+pub spec fn is_added(
+  before: Track,
+  after: Track,
+  parent: Place?,
+  start: Millis,
+  end: Millis,
+  label: Str,
+) -> Bool {
+  opaque
+
+  tier = tier_under(parent) else return false
+  any index, added in after.on(tier) {
+    row_of(after.boundaries, added) == Row { start, end, label: label.bytes }
+      and (if parent is some(place) {
+        after.on(place.tier).get(place.index) is some(around) and around.contains(added)
+      })
+      and any slot in 0..before.boundaries.size + 1 {
+        is_gap(before, parent, tier, index, slot)
+          and keeps_the_rest(before, after, tier, index, slot, start, end)
+      }
+  }
+}
+
+spec fn tier_under(parent: Place?) -> Tier? {
+  place = parent else return :utterance
+  if place.tier == :utterance { :word } else if place.tier == :word { :sound } else { none }
+}
+
+// `slot` is inside `parent`, and after the first `count` annotations on `tier` but before the rest.
+spec fn is_gap(track: Track, parent: Place?, tier: Tier, count: Int, slot: Int) -> Bool {
+  (if parent is some(place) {
+    track.on(place.tier).get(place.index) is some(around) and around.start < slot <= around.end
+  })
+    and every at, each in track.on(tier) {
+      if at < count { each.end < slot } else { slot <= each.start }
+    }
+}
+
+// The two times went into the table at `slot`, and the new annotation went into `tier` at `index`.
+spec fn keeps_the_rest(
+  before: Track,
+  after: Track,
+  tier: Tier,
+  index: Int,
+  slot: Int,
+  start: Millis,
+  end: Millis,
+) -> Bool {
+  opaque
+
+  if not 0 <= slot <= before.boundaries.size { return false }
+
+  table = before.boundaries[..slot] + [some(start), some(end)] + before.boundaries[slot..]
+  every other: Tier {
+    after.on(other).size == before.on(other).size + Int(other == tier)
+      and every at, was in before.on(other) {
+        is_like(
+          table,
+          slot,
+          was,
+          after.boundaries,
+          after.on(other)[at + Int(other == tier and at >= index)],
+        )
+      }
+  }
+}
+
+spec fn is_like(
+  table: [Millis?],
+  slot: Int,
+  was: Annotation,
+  new_table: [Millis?],
+  now: Annotation,
+) -> Bool {
+  now.label == was.label
+    and settles_to(table, pushed(was.start, slot, 2), time_at(new_table, now.start))
+    and settles_to(table, pushed(was.end, slot, 2), time_at(new_table, now.end))
 }
 
 // Returns the one slot inside `parent` that the two times could be in and that's empty on `tier`.
@@ -152,20 +254,20 @@ pub spec fn is_divided(before: Track, after: Track, parent: Place, part_labels: 
   opaque
 
   span = before.at(parent)
-  (parent.tier == :utterance or parent.tier == :word) and every tier: Tier {
+  parts = tier_under(parent) else return false
+  every tier: Tier {
     rows_on(after, tier)
-      == if (parent.tier == :utterance and tier == :word)
-          or (parent.tier == :word and tier == :sound) {
-            spliced(
-              before.boundaries,
-              before.on(tier),
-              span.start,
-              span.end,
-              part_rows(before, parent, part_labels),
-            )
-          } else {
-            rows_on(before, tier)
-          }
+      == if tier == parts {
+        spliced(
+          before.boundaries,
+          before.on(tier),
+          span.start,
+          span.end,
+          part_rows(before, parent, part_labels),
+        )
+      } else {
+        rows_on(before, tier)
+      }
   }
 }
 

@@ -70,8 +70,10 @@ pub fn apply(track: Track, target: Place?, change: Edit) -> Track {
 fn annotation(target: Place?) -> Place { target else fail Refusal.not_an_annotation }
 
 spec fn is_carried_out(before: Track, after: Track, target: Place?, change: Edit) -> Bool {
-  place = target else return change is :add(_, _, _)
+  place = target else return change is :add(start, end, label)
+    and adding.is_added(before, after, none, start, end, label)
   match change {
+    :add(start, end, label) => adding.is_added(before, after, place, start, end, label)
     :divide(parts) => adding.is_divided(before, after, place, parts)
     :translate(label) => adding.is_translated(before, after, place, label)
     :relabel(label, _) => removing.is_relabeled(before, after, place, label)
@@ -80,7 +82,6 @@ spec fn is_carried_out(before: Track, after: Track, target: Place?, change: Edit
     :join => joining.is_joined(before, after, place)
     :move_edges(start, end, is_alone) => moving.is_moved(before, after, place, start, end, is_alone)
     :shift(offset, is_alone) => moving.is_shifted(before, after, place, offset, is_alone)
-    :add(_, _, _) => true
   }
 }
 
