@@ -1,6 +1,7 @@
 // Long runs of random edits. Times come from a short range, so that they often tie.
 import random { Rng }
 import ./layers
+import ./listing
 import ./model { Item }
 import ./order_model { Draft }
 import ./samples
@@ -252,4 +253,34 @@ test "with unmeasured boundaries, the same edits are made and refused as in the 
     target = any_target(edit rng, track)
     check_against_model(edit track, target, nearby_edit(edit rng, track, target))
   }
+}
+
+// The claims start from a place, and end before anything is printed. This covers both of those
+// ends.
+test "each address finds its annotation, and the listings have each one once" (seed: u64) {
+  var rng = random.new(seed)
+  var track = partly_measured_track(edit rng)
+  for _ in 0..30 {
+    target = any_target(edit rng, track)
+    track = apply(track, target, nearby_edit(edit rng, track, target)) catch _ { continue }
+  }
+
+  draft = order_model.draft_of(track)
+  readings = times.readings(track.boundaries)
+  var lines: List<Text> = ["A\tspeaker"], occurrences = ""
+  for item in draft.items {
+    path = draft.path_to(item)
+    place = samples.place(track, path)
+    expect order_model.item_at(track, place) == item
+
+    when = "{readings[track.at(place).start]}\t{readings[track.at(place).end]}"
+    lines.push("A:{path}\t{item.tier.name}\t{when}\t{item.label}")
+    if item.tier != :sound or item.label != "a" { continue }
+
+    word = track.at(samples.place(track, path.cut_last('.').0))
+    occurrences.add("A\t{word.label}\t{when}\tA:{path}\n")
+  }
+
+  expect listing.outline(track, none).lines().sorted().join("\n") == lines.sorted().join("\n")
+  expect listing.occurrences(track, "a") == occurrences
 }

@@ -90,7 +90,7 @@ pub fn Draft.name(self, speaker: Str, item: Item) -> Text {
   "{speaker}:{@path_to(item)} {label}"
 }
 
-fn Draft.path_to(self, item: Item) -> Text {
+pub fn Draft.path_to(self, item: Item) -> Text {
   above: Tier = if item.tier == :sound { :word } else { :utterance }
   earlier = @items.filter(other => other.tier == item.tier and other.start < item.start)
   if item.tier == :utterance { return "{earlier.size + 1}" }

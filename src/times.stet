@@ -13,13 +13,23 @@ pub spec fn adds_no_time(before: [Millis?], after: [Millis?]) -> Bool {
 
 // Spreads each run of unmeasured boundaries evenly between the measured ones around it.
 pub fn readings(boundaries: [Millis?]) -> List<Reading> {
+  // An estimate never passes for a measurement, nor a measurement for an estimate.
+  claim result.size == boundaries.size and measures_only(result, boundaries)
+
   var found = List.filled(boundaries.size, Reading.unknown)
   var previous: (Size, Millis)? = none
   for at, boundary in boundaries {
+    invariant found.size == boundaries.size and measures_only(found, boundaries[..at])
+    invariant if previous is some((from, _)) {
+      from < at and every between in from + 1..at { boundaries[between] is none }
+    }
+
     time = boundary else continue
     found[at] = :measured(time)
     if previous is some((from, from_time)) {
       for between in from + 1..at {
+        invariant found.size == boundaries.size and measures_only(found, boundaries[..at + 1])
+
         share = (Int(time) - from_time) * (between - from) / (at - from)
         found[between] = :estimated(from_time + share)
       }
@@ -29,6 +39,17 @@ pub fn readings(boundaries: [Millis?]) -> List<Reading> {
   }
 
   found
+}
+
+// Each reading is a measurement just if its boundary is measured, and then it has that time.
+spec fn measures_only(found: [Reading], boundaries: [Millis?]) -> Bool {
+  every at, reading in found {
+    if boundaries.get(at) is some(some(time)) {
+      reading == :measured(time)
+    } else {
+      reading is not :measured(_)
+    }
+  }
 }
 
 pub fn seconds(millis: Int) -> Text {
