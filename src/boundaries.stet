@@ -147,7 +147,6 @@ fn find_clash(table: [Millis?]) -> Clash? {
 
   var previous: (Size, Millis)? = none
   for at, boundary in table {
-    invariant times_rise(table[..at])
     invariant if previous is some((first, first_time)) {
       first < at
         and table[first] == first_time
@@ -181,11 +180,9 @@ pub fn settle(edit track: Track) -> Clash? {
 
   size_before = track.boundaries.size
 
-  // Clashes are found from the left, so the table past the latest merge is as it was.
   spec var latest = 0
   loop {
-    invariant is_layered(track) and uses_every_boundary(track)
-    invariant keeps_parents(old track, track)
+    // Clashes are found from the left, so the table past the latest merge is as it was.
     invariant is_merged_up_to((old track).boundaries, track.boundaries, latest)
     invariant every tier: Tier {
       track.on(tier).size == (old track).on(tier).size

@@ -33,7 +33,6 @@ pub fn join(track: Track, first: Place) -> Track {
   fuse(edit edited.on(first.tier), start, end, first.tier == :utterance)
   if first.tier == :utterance { fuse(edit edited.on(:translation), start, end, true) }
   prove is_layered(edited)
-  prove is_joined(track, edited, first)
   boundaries.drop_unused(edit edited)
   edited
 }

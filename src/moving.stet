@@ -80,6 +80,7 @@ pub fn shift(track: Track, target: Place, offset: Int, is_alone: Bool) -> Track 
 
   var wanted = copy track.boundaries
   for at in span.start..span.end + 1 {
+    // This is the `wanted` that `is_shifted` says there is.
     invariant is_offset(track.boundaries, wanted, span.start, at - 1, offset)
 
     time = track.boundaries[at] else continue
@@ -136,7 +137,6 @@ fn retimed(
   detaches_end: Bool,
 ) -> Track {
   proved require is_valid(track) and target.tier != :translation
-  claim if succeeds { is_valid(result) and result.speaker == track.speaker }
   proved require target.index < track.on(target.tier).size
   proved require changes_only(
     track.boundaries,
@@ -144,6 +144,8 @@ fn retimed(
     track.at(target).start,
     track.at(target).end,
   )
+
+  claim if succeeds { is_valid(result) and result.speaker == track.speaker }
   claim if succeeds { same_labels(track, result) and keeps_parents(track, result) }
   claim if succeeds { adds_no_time(track.boundaries + wanted, result.boundaries) }
   claim if succeeds and not detaches_start and not detaches_end {
@@ -179,6 +181,15 @@ fn retimed(
   }
 
   prove every at: Int { is_in_use(after, at) == is_in_use(before, at) }
+
+  // Each edge is now on a boundary with the time that's expected for it, so only settling is left.
+  prove every tier: Tier {
+    every index, was in track.on(tier) {
+      is_written(track, wanted, was.start, after, after.on(tier)[index].start, layout)
+        and is_written(track, wanted, was.end, after, after.on(tier)[index].end, layout)
+    }
+  }
+
   proof ties_are_asked_for(track.boundaries, wanted, after.boundaries, layout)
   settled(before, after)
 }
@@ -247,6 +258,7 @@ spec fn is_caught(table: [Millis?], wanted: [Millis?], boundary: Int, time: Mill
 
 // ## Moving alone
 
+// Returns the track with the target's family parted from whatever shares the chosen edges.
 fn detached(track: Track, target: Place, at_start: Bool, at_end: Bool) -> Track {
   proved require is_valid(track)
     and target.tier != :translation
@@ -329,15 +341,10 @@ fn detach_start(edit track: Track, top: Tier, start: Size) {
         and track.on(tier)[at].start
           == if each.start == start and tier.follows(top) { start + 1 } else { each.start }
     }
-  } by {
-    cases tier
   }
 
   prove is_layered(track)
   prove is_in_use(track, start) and is_in_use(track, start + 1)
-  prove every at: Int {
-    if at != start and is_in_use(spaced, at) { is_in_use(track, at) }
-  }
 }
 
 fn detach_end(edit track: Track, top: Tier, end: Size) {
@@ -366,15 +373,10 @@ fn detach_end(edit track: Track, top: Tier, end: Size) {
         and track.on(tier)[at].end
           == if each.end == end + 1 and tier.follows(top) { end } else { each.end }
     }
-  } by {
-    cases tier
   }
 
   prove is_layered(track)
   prove is_in_use(track, end) and is_in_use(track, end + 1)
-  prove every at: Int {
-    if at != end + 1 and is_in_use(spaced, at) { is_in_use(track, at) }
-  }
 }
 
 fn replace_start(edit tier: List<Annotation>, from: Size, to: Size) {

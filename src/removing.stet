@@ -65,7 +65,6 @@ pub fn remove(track: Track, target: Place) -> Track {
   }
 
   lost = labeled_family(track, target)
-  prove if not lost.is_empty() { is_at_stake(track, target, lost[0]) }
   if not lost.is_empty() { fail Refusal.discards(lost.map(place => name(track, place))) }
 
   prove every tier: Tier {
@@ -104,10 +103,6 @@ fn labeled_family(track: Track, top: Place) -> List<Place> {
   span = track.at(top)
   var labeled = List<Place>()
   for done, tier in Tier.all {
-    invariant every place: Place {
-      labeled.has(place) == (Int(place.tier) < done and is_at_stake(track, top, place))
-    }
-
     if not tier.follows(top.tier) { continue }
     for index, each in track.on(tier) {
       invariant every place: Place {
@@ -145,7 +140,7 @@ fn without_family(track: Track, top: Place) -> Track {
     if tier.follows(top.tier) { clear(edit edited.on(tier), doomed) }
   }
 
-  prove every tier: Tier { in_order(edited.on(tier)) } by { cases tier }
+  prove every tier: Tier { in_order(edited.on(tier)) }
   prove every tier: Tier {
     edited.on(tier)
       == if tier.follows(top.tier) {
@@ -166,8 +161,6 @@ fn without_family(track: Track, top: Place) -> Track {
         each => not doomed.contains(each),
         each => not is_in_family(track, top, tier, each),
       )
-    } else {
-      filter_all(track.on(tier), each => not is_in_family(track, top, tier, each))
     }
   }
 

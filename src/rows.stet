@@ -56,6 +56,8 @@ pub spec fn is_in_family(track: Track, top: Place, tier: Tier, each: Annotation)
     and each.end <= span.end
 }
 
+// ## Lemmas
+
 // The annotations before a splice, within it and after it are three runs of the tier.
 pub proof fn splice_is_at(tier: [Annotation], start: Int, end: Int, from: Int, to: Int) {
   require in_order(tier) and start < end and 0 <= from <= to <= tier.size
@@ -70,6 +72,8 @@ pub proof fn splice_is_at(tier: [Annotation], start: Int, end: Int, from: Int, t
 
   filter_is_run(tier, each => each.end <= start, 0, from)
   filter_is_run(tier, each => start <= each.start and each.end <= end, from, to)
+
+  // The prover can do without this one, but it's the reason for the last claim.
   filter_is_run(tier, each => end <= each.start, to, tier.size)
 }
 
@@ -89,11 +93,12 @@ proof fn filter_is_run(all: [Annotation], passes: fn(Annotation) -> Bool, from: 
   require every at, each in all { passes(each) == (from <= at < to) }
   claim all.filter(passes) == all[from..to]
 
+  // Each of the three runs is filtered by itself.
   prove all == all[..from] + all[from..to] + all[to..]
 
   filter_none(all[..from], passes)
   filter_all(all[from..to], passes)
-  filter_none(all[to..], passes)
+  filter_none(all[to..], passes)  // As for the first run.
 }
 
 // Annotations never cross, so one that meets `top` is in its family or else is all around it.
@@ -112,15 +117,6 @@ pub proof fn nests(track: Track, top: Place, tier: Tier, each: Annotation) {
       utterance.start <= sound.start and sound.end <= utterance.end
     }
   }
-
-  prove if tier.follows(top.tier) {
-    is_in_family(track, top, tier, each)
-  } else {
-    each.start <= track.at(top).start and track.at(top).end <= each.end
-  } by {
-    cases tier
-    cases top.tier
-  }
 }
 
 // With no parts, there's nothing that a boundary inside an annotation could belong to.
@@ -133,24 +129,5 @@ pub proof fn is_one_step(track: Track, top: Place, parts: Tier) {
   }
 
   inner = track.at(top).start + 1
-  if inner < track.at(top).end {
-    prove is_in_use(track, inner)
-    prove every each in track.on(parts) {
-      each.end <= track.at(top).start or track.at(top).end <= each.start
-    } by {
-      if each.start < track.at(top).end and track.at(top).start < each.end {
-        nests(track, top, parts, each)
-      }
-    }
-
-    prove every tier: Tier {
-      every each in track.on(tier) { each.start != inner and each.end != inner }
-    } by {
-      if each.start == inner or each.end == inner { nests(track, top, tier, each) }
-      cases tier
-    }
-
-    prove not touches(track.on(:utterance), inner) and not touches(track.on(:word), inner)
-    prove not touches(track.on(:sound), inner) and not touches(track.on(:translation), inner)
-  }
+  if inner < track.at(top).end { prove is_in_use(track, inner) }
 }

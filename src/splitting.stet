@@ -38,26 +38,9 @@ pub fn split(track: Track, target: Place, cut: Cut, tail: Str) -> Track {
     fail Refusal.cut_outside(name(track, target))
   }
 
-  prove edited.at(target).label == track.at(target).label
   spec spaced = edited
   cut_tiers(edit edited, target, boundary, head, tail, track)
-  prove same_writing(track, spaced)
   prove every tier: Tier { rows_on(spaced, tier) == rows_on(track, tier) }
-  prove every tier: Tier {
-    is_split_on(track, edited, target, tier, cut_time(track, target, cut), head.bytes, tail.bytes)
-  } by {
-    prove is_split_on(
-      spaced,
-      edited,
-      target,
-      tier,
-      cut_time(track, target, cut),
-      head.bytes,
-      tail.bytes,
-    )
-    cases tier
-  }
-
   edited
 }
 

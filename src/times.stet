@@ -19,7 +19,6 @@ pub fn readings(boundaries: [Millis?]) -> List<Reading> {
   var found = List.filled(boundaries.size, Reading.unknown)
   var previous: (Size, Millis)? = none
   for at, boundary in boundaries {
-    invariant found.size == boundaries.size and measures_only(found, boundaries[..at])
     invariant if previous is some((from, _)) {
       from < at and every between in from + 1..at { boundaries[between] is none }
     }
@@ -28,8 +27,6 @@ pub fn readings(boundaries: [Millis?]) -> List<Reading> {
     found[at] = :measured(time)
     if previous is some((from, from_time)) {
       for between in from + 1..at {
-        invariant found.size == boundaries.size and measures_only(found, boundaries[..at + 1])
-
         share = (Int(time) - from_time) * (between - from) / (at - from)
         found[between] = :estimated(from_time + share)
       }

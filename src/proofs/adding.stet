@@ -28,13 +28,6 @@ proof fn settling_keeps_the_rest(
   claim added.index < settled.on(added.tier).size
     and row_of(settled.boundaries, settled.at(added)) == Row { start, end, label: label.bytes }
   claim keeps_the_rest(track, settled, added.tier, added.index, slot, start, end)
-
-  prove every tier: Tier {
-    every at, each in unsettled.on(tier) {
-      labels_on(settled.on(tier))[at] == labels_on(unsettled.on(tier))[at]
-        and settled.on(tier)[at].label == each.label
-    }
-  }
 }
 
 spec fn is_pushed(was: Annotation, now: Annotation, slot: Int) -> Bool {

@@ -42,9 +42,4 @@ proof fn merge_is_followed(
       }
     }
   }
-
-  gone = was.size - now.size
-  prove latest <= first
-  prove time_at(was, first + gone) == now[first] and time_at(was, last + gone) == now[first]
-  prove every to in first + 1..last { settles_to(was, to + gone, now[first]) }
 }

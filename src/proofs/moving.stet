@@ -120,21 +120,20 @@ proof fn ties_are_asked_for(
         ends_up(table, wanted, layout.origin(at), written[at], time)
       }
     }
-  } by {
-    if time != written[at] {
-      prove every earlier in 0..at {
-        every later in at + 1..written.size {
-          if written[earlier] == time and written[later] == time {
-            is_caught(table, wanted, layout.origin(at), time)
-          }
-        }
-      } by {
-        first = layout.origin(earlier)
-        last = layout.origin(later)
-        prove 0 <= first <= layout.origin(at) <= last < table.size and first < last
-        prove (table[first] == time and wanted[last] == time)
-          or (wanted[first] == time and table[last] == time)
-      }
-    }
   }
+}
+
+// The edge that was at `from` is at `to`, which has its wanted time if it's one of the target's.
+spec fn is_written(
+  track: Track,
+  wanted: [Millis?],
+  from: Int,
+  after: Track,
+  to: Int,
+  layout: Layout,
+) -> Bool {
+  0 <= to < after.boundaries.size
+    and layout.origin(to) == from
+    and after.boundaries[to]
+      == time_at(if layout.is_inside(to) { wanted } else { track.boundaries[..] }, from)
 }
