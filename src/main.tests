@@ -165,6 +165,16 @@ test "move lists the annotations that followed" with scenarios {
   })
 }
 
+test "--by takes a shared boundary along, unless it's --alone" with scenarios {
+  with_talk(() => {
+    prints("talk move ANN:2.1 --by 0.02", [
+      "ANN:2|utterance|3.020|4.000|sat down",
+      "ANN:2.1|word|3.020|3.420|sat",
+    ])
+    prints("talk move ANN:2.1 --by 0.02 --alone", ["ANN:2.1|word|3.040|3.440|sat"])
+  })
+}
+
 test "find lists each speaker's occurrences, with the word around each" with scenarios {
   with_talk(() => {
     for command in ["add BO '' --start 0 --end 3", "divide BO:1 tut", "divide BO:1.1 t ʌ t"] {
