@@ -59,16 +59,31 @@ It exits with 1 if an edit is refused or an address isn't found, 2 for a bad com
 For every edit that succeeds, on any file that was accepted:
 
 - **The tiers stay valid.** Each word is inside an utterance, each sound is inside a word, and each translation has the span of an utterance. Annotations on a tier don't overlap or have zero length, measured times agree with their order, and each boundary belongs to an annotation. A file that breaks one of those rules is never accepted.
-- **No estimate is saved as a measurement.** Each time that's measured afterward was measured before, was given in the edit, or is a measured time plus the `--by` offset.
-- **No label is discarded.** After a move, each tier has the same labels in the same order. After a split or a join, it reads the same from start to end, apart from spaces. After any other edit it still has all its labels, apart from the one that `--was` spells out.
-- **Other speakers' tiers don't change.**
+- **Each label stays with its annotation.** A new label goes on the annotation that it was given for. A split's halves have the label's two parts, apart from spaces between them, and a join has both labels in order. The only label that's ever lost is the one that `--was` spells out.
+- **Each measured time stays with its annotation,** unless the edit changes that edge. A move gives the edges that it names just the times asked for, and `--by` shifts just the measured times from the annotation's start to its end. Whatever shares those boundaries follows, or with `--alone`, only the annotation's own dependents do.
+- **No estimate is saved as a measurement.** The only new times are those that the edit gives or shifts. An unmeasured edge that the edit doesn't move stays unmeasured, unless it's caught between a new time and an equal one that was already measured.
+- **Nothing else comes or goes.** Each tier keeps its annotations in order, apart from those that the edit adds, removes, splits or joins. A split may also cut one unlabeled word and one unlabeled sound. A move changes no annotation's parent.
+- **The edit is made to the speaker that was named,** and other speakers' tiers don't change.
 
-It's also proved that every saved file is accepted again, and reads back exactly as it was saved.
+It's also proved that:
+
+- `remove` is refused just when a label would be lost, and its refusal lists each such label. `label` is refused, with the old label, whenever it would replace one that `--was` doesn't spell out.
+- The bytes of every interview are accepted again, and read back exactly the same. No two speakers in an interview have the same code.
+- The times that are worked out for a listing count as measured just where the file has them measured.
+
+The proofs of edits start once the address has been looked up, and those of refusals stop before the message is worded. They compare annotations by their order, labels and times, which doesn't say whether two unmeasured edges are one boundary. Apart from what's said of `remove` and `label`, they don't say when an edit is refused, and none rules out a panic.
 
 ## What's only tested
 
-- That an edit does just what was asked, to the annotation that was named, and is refused only when it has to be. With measured times, random edits are compared with a plain model. With unmeasured boundaries there are worked examples, and random edits that mustn't break a rule or crash.
-- That a refusal names the right labels, and what `show`, `find` and the estimates say.
-- Reading the command line, and refusing a file whose checksum is wrong.
-- That a crash, a power cut or a failing disk leaves the old file or the new one, and that edits made at the same time are all kept.
-- Size. On a million sounds, an edit takes under a second and about 300 MB.
+Long runs of random edits are compared with two plain models, one for measured times and one for any mix of measured and unmeasured boundaries. That tests:
+
+- That an edit is refused only when it has to be, and always when an estimate would have to decide.
+- Which unmeasured edges share a boundary afterward, and that children stay with the right parent through edits other than a move, such as a split at an unmeasured word.
+- That a refusal's message names just the labels at stake, at their addresses. For a split, that's the outermost one that it would cut through.
+- That each address finds its annotation, and that `show` and `find` list the right ones.
+
+Examples and simulations test:
+
+- Reading the command line, the estimates' values, the lines that an edit prints, and refusing a file whose checksum is wrong.
+- That the edited interview is what's written to the file, that a refusal leaves the file alone, that a crash, a power cut or a failing disk leaves the old file or the new one, and that edits made at the same time are all kept.
+- Size. On a million sounds, an edit takes under a second and up to about 400 MB.
