@@ -116,6 +116,21 @@ test "a label can start with a dash" with scenarios {
   })
 }
 
+test "a suffix that starts with -o isn't taken for a file to write" with scenarios {
+  with_talk(() => {
+    stops(
+      "talk divide ANN:2.1 gat -os",
+      2,
+      "put -- before a label that starts with a dash, or a space between -o and its file "
+        + "(see --help)",
+    )
+    expect read_file_bytes("s") is none
+    prints("talk divide ANN:2.1 -- gat -os", [
+      "ANN:2.1.1|sound|3.000|~3.200|gat", "ANN:2.1.2|sound|~3.200|3.400|-os",
+    ])
+  })
+}
+
 test "split takes a time, a part or neither" with scenarios {
   with_talk(() => {
     prints("talk split ANN:2.1 --tail t", [
