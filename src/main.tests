@@ -1,6 +1,7 @@
 // These tests run the real main on a simulated machine.
 import server/scenarios {
-  CommandResult, check_all_or_nothing, check_concurrent, read_file_bytes, run_command, write_file,
+  CommandResult, check_all_or_nothing, check_concurrent, main_host, read_file_bytes, run_command,
+  write_file,
 }
 import ./samples { ann }
 import ./tracks
@@ -201,6 +202,45 @@ test "find lists each speaker's occurrences, with the word around each" with sce
       "BO|tut|~2.000|3.000|BO:1.1.3",
     ])
     prints("talk find ŋ", [])
+  })
+}
+
+// ## Where an edit is saved
+
+fn file_names() -> List<Text> { main_host().edit_disk(disk => disk.files.keys().sorted()) }
+
+// What follows the dash in a suffix, a gloss or a cut-off word, as positions in `suffix_chars`.
+type Suffix = List<SuffixChar> where 1 <= it.size <= 3
+type SuffixChar = Int where 0 <= it < 8
+
+const suffix_chars: List<Text> = ["o", "h", "s", "ó", "1", "=", ".", " "]
+
+test "a typed label is saved in the interview, or else the command is refused" (suffix: Suffix)
+    with scenarios {
+  label = "-" + suffix.map(at => suffix_chars[at]).join("")
+
+  // These two are the options that the help lists.
+  if label == "-o" or label == "-h" { return }
+
+  command = each(
+    "add BO _ --start 0 --end 1",
+    "divide ANN:2.1 _",
+    "translate ANN:2 _",
+    "label ANN:2.2 _ --was down",
+  )
+
+  // Another word beside it, which only divide has room for, mustn't take its place.
+  words = each("'{label}'", "a '{label}'", "'{label}' a")
+  with_talk(() => {
+    before = read_file_bytes("talk")
+    names = file_names()
+    outcome = run_command("talk {command.replace("_", words)}")
+    expect file_names() == names
+    if outcome.exit_code == 0 {
+      expect run_command("talk show").stdout.contains("\t{label}\n")
+    } else {
+      expect outcome.exit_code == 2 and read_file_bytes("talk") == before
+    }
   })
 }
 
