@@ -29,5 +29,6 @@
 - A refused move names each label that it would squeeze out, at either edge, if it pushed along the times that it passed.
 - A refusal names up to 50 labels, and counts the rest.
 - A label that's typed has to be UTF-8 with no control characters. One that another program saved with them is kept, and shown with escapes such as `\x09`.
+- Before `--`, an argument that only starts like `-o` or `-h`, such as `-os`, is refused, since it may be a label. So `-o` needs a space before its file.
 - `find` matches whole labels. Case matters, but not whether an accent was typed as a separate character. It lists by speaker and then in order, and succeeds even if it finds nothing.
 - The latest time that a file can hold is 4294967.295 seconds, or about 49 days.

@@ -162,8 +162,23 @@ fn report(exit_code: u8, message: Str) -> u8 {
   exit_code
 }
 
+// cli would read the labels -os and -hh as -o s and -h -h, and succeed without saving them.
+fn read_options() -> Options {
+  for argument in Env.args() {
+    if argument == "--" { break }
+    if argument.size > 2 and (argument.starts_with("-o") or argument.starts_with("-h")) {
+      fail cli.invalid(
+        "tiers",
+        "a label with a dash first goes after --, --was= or --tail=, and -o needs a space after it",
+      )
+    }
+  }
+
+  cli.read<Options>("tiers", reject_repeats: true)
+}
+
 fn main() -> u8 {
-  options = cli.read<Options>("tiers", reject_repeats: true) catch e { return cli.report(e) }
+  options = read_options() catch e { return cli.report(e) }
   output = run(options.file.path(), options.command) catch e {
     return match e {
       interviews.SpeakerError(why) => report(refused, "{why}")

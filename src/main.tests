@@ -117,12 +117,12 @@ test "a label can start with a dash" with scenarios {
   })
 }
 
-test "a suffix that starts with -o isn't taken for a file to write" with scenarios {
+test "a label that starts with -o or -h isn't taken for that option" with scenarios {
   with_talk(() => {
     stops(
-      "talk divide ANN:2.1 gat -os",
+      each("talk divide ANN:2.1 gat -os", "talk add BO -hh --start 0 --end 1"),
       2,
-      "put -- before a label that starts with a dash, or a space between -o and its file "
+      "a label with a dash first goes after --, --was= or --tail=, and -o needs a space after it "
         + "(see --help)",
     )
     expect read_file_bytes("s") is none
