@@ -209,6 +209,31 @@ test "find lists each speaker's occurrences, with the word around each" with sce
 
 fn file_names() -> List<Text> { main_host().edit_disk(disk => disk.files.keys().sorted()) }
 
+test "with -o, each edit leaves the original and saves the same result" with scenarios {
+  command = each(
+    "speaker CY",
+    "add BO um --start 0 --end 1",
+    "divide ANN:2.1 s æ t",
+    "translate ANN:2 assis",
+    "label ANN:2.2 up --was down",
+    "remove ANN:2.1",
+    "split ANN:2 --at 3.45",
+    "join ANN:1",
+    "move ANN:1 --end 2.5",
+    "move ANN:1 --by 0.5",
+  )
+
+  with_talk(() => {
+    prints("talk label ANN:2.1 '' --was sat", ["ANN:2.1|word|3.000|3.400|"])
+    before = read_file_bytes("talk")
+    outcome = run_command("talk {command} -o second")
+    expect outcome.exit_code == 0 and read_file_bytes("talk") == before
+    expect run_command("talk {command}") == outcome
+    expect read_file_bytes("talk") != before
+    expect read_file_bytes("second") == read_file_bytes("talk")
+  })
+}
+
 // What follows the dash in a suffix, a gloss or a cut-off word, as positions in `suffix_chars`.
 type Suffix = List<SuffixChar> where 1 <= it.size <= 3
 type SuffixChar = Int where 0 <= it < 8
