@@ -28,7 +28,7 @@ Build it with `stet release -o out/tiers`, and put `out` on your PATH.
 
 `ANN:1.2.3` is an *address*: the third sound of the second word of ANN's first utterance. `ANN:1.t` is that utterance's translation. Addresses count from the left, so an edit can change those after it.
 
-Times are in seconds, to the millisecond. `~` marks an estimate, which is only for showing, and `?` a boundary with no measured time on one side to estimate from. An edit prints the annotations that it changed, with tabs between the columns.
+Times are in seconds, to the millisecond. `~` marks an estimate, which is only for showing, and `?` a boundary with no measured time on one side to estimate from. An edit prints the annotations from the first whose line it changed to the last, with tabs between the columns.
 
 ## Commands
 
@@ -52,7 +52,7 @@ Each follows `tiers FILE`, and has its own `--help`.
 
 An edit replaces FILE, unless `-o NEW_FILE` names a file that doesn't exist yet. Put `--` before a label that starts with a dash.
 
-It exits with 1 if an edit is refused or an address isn't found, 2 for a bad command line, and 3 if a file can't be read or written, or is damaged.
+It exits with 1 if an edit is refused or an address isn't found, 2 for a bad command line, and 3 if a file can't be read or written, or is damaged. It also exits with 3 if an edit was saved but its lines couldn't be printed, and the message then says so.
 
 ## What's proved
 
@@ -67,7 +67,7 @@ For every edit that succeeds, on any file that was accepted:
 
 It's also proved that:
 
-- `remove` is refused just when a label would be lost, and its refusal lists each such label. `label` is refused, with the old label, whenever it would replace one that `--was` doesn't spell out.
+- `remove` is refused just when a label would be lost, and its refusal lists each such label, though the message stops at 50. `label` is refused, with the old label, whenever it would replace one that `--was` doesn't spell out.
 - The bytes of every interview are accepted again, and read back exactly the same. No two speakers in an interview have the same code.
 - The times that are worked out for a listing count as measured just where the file has them measured.
 
@@ -84,6 +84,6 @@ Long runs of random edits are compared with two plain models, one for measured t
 
 Examples and simulations test:
 
-- Reading the command line, the estimates' values, the lines that an edit prints, and refusing a file whose checksum is wrong.
+- Reading the command line, including `-o` and labels that start with a dash, the estimates' values, the lines that an edit prints, and refusing a file whose checksum is wrong.
 - That the edited interview is what's written to the file, that a refusal leaves the file alone, that a crash, a power cut or a failing disk leaves the old file or the new one, and that edits made at the same time are all kept.
 - Size. On a million sounds, an edit takes under a second and up to about 400 MB.
