@@ -1,15 +1,9 @@
 # Notes
 
 ## Open questions about the spec
-- **What is the binary format?** The spec gives no layout and no sample, so this project invents one. Files from any other program can't be read.
-- **Is the boundary table shared between speakers?** Here each speaker's four tiers share one table. People talk over each other, so one table for everyone would have to put one speaker's unmeasured boundary before or after another's, which nobody knows.
-- **May a label ever be corrected?** Read strictly, correcting a typo discards a label. Here it's refused unless the command spells out the label that it replaces. There's no other way to lose one.
-- **Should `--was` and `--tail` accept a label as it looks?** Here they need its exact characters. So `--was café` is refused if the file has the accent as a separate character, though `find` would match it. An escape such as `\x09` can't be copied from a message either, and a label that another program saved with a NUL can never be replaced.
-- **Should `move --by --alone` part an unmeasured edge from its neighbor?** Here it parts only measured edges, so the neighbor still ends wherever the moved word starts. Parting them would record a pause that nobody measured.
+- **Should `--was` and `--tail` accept a label as it looks?** Here they need its exact characters. So `--was café` is refused if the file has the accent as a separate character, though `find` would match it.
 - **Should a copy made by `-o` be as private as the original?** Here it gets the permissions of any new file, so others may be able to read a copy of a private interview. An edit in place keeps the permissions.
 - **Are `-o`, `-h` or `--` ever labels?** Here each is one only after a `--`. So `divide ANN:1 gat -o negro` writes a file named negro, and `divide ANN:1 well -- yes` has two words. Having only `--out` would end the first.
-- **May a speaker's code have combining marks?** Here it can't, which rules out most names in scripts such as Devanagari and Thai. Allowing them would change the format, and two codes could look the same.
-- **Must a refusal name every label?** Here it names up to 50 and counts the rest, since a mistyped time can pass over the whole interview.
 
 ## Rules that must always hold
 1. A sound stays inside its word, a word stays inside its utterance, and a translation stays with its utterance.
@@ -24,6 +18,7 @@
 - Annotations that come to touch share one boundary from then on, until `move --alone` parts them.
 - A move never changes the order of annotations, or an annotation's parent or speaker. It's refused rather than squeeze out or clip another annotation, even one with no label.
 - A measured time that's shifted by `--by` still counts as measured. An annotation with no measured time can't be shifted.
+- `move --by --alone` parts only measured edges. An unmeasured one stays shared with its neighbor, since parting them would record a pause that nobody measured.
 - An estimate never decides anything. If the time for `add` or `split --at` could be on either side of an unmeasured boundary, and it matters which, the edit is refused. A side doesn't count if it's outside the parent or the annotation that's split, or if the new annotation couldn't fit there.
 - An unmeasured boundary that an edit catches between two equal measured times can only be at that time, so it becomes one boundary with them.
 - Estimates spread unmeasured boundaries evenly between the speaker's nearest measured ones, rounding down. So an annotation may be shown with no length, if there's less than a millisecond for each.
@@ -33,7 +28,11 @@
 - An utterance has at most one translation, which can't be split, joined or moved by itself.
 - A parent's label isn't compared with its children's, or changed when theirs are.
 - A refused move names each label that it would squeeze out, at either edge, if it pushed along the times that it passed.
+- A refusal names up to 50 labels, and counts the rest.
 - A label that's typed has to be UTF-8 with no control characters. One that another program saved with them is kept, and shown with escapes such as `\x09`. Direction marks and Unicode's line separators are allowed, and only a refusal escapes them.
+- Escapes such as `\x09` aren't read in `--was` or `--tail`, which need the character itself. So a label that another program saved with a NUL can't be replaced.
+- `-h` and `--` are labels only after a `--`. So `divide ANN:1 well -- yes` has two words.
 - Before `--`, an argument that only starts like `-o` or `-h`, such as `-os`, is refused, since it may be a label. So `-o` needs a space before its file.
 - `find` matches whole labels. Case matters, but not whether an accent was typed as a separate character. It lists by speaker and then in order, and succeeds even if it finds nothing.
+- A speaker's code has no combining marks.
 - The latest time that a file can hold is 4294967.295 seconds, or about 49 days.
