@@ -1,4 +1,5 @@
 // These tests run the real main on a simulated machine.
+import file_details
 import server/scenarios {
   CommandResult, check_all_or_nothing, check_concurrent, main_host, read_file_bytes, run_command,
   write_file,
@@ -266,6 +267,24 @@ test "a typed label is saved in the interview, or else the command is refused" (
     } else {
       expect outcome.exit_code == 2 and read_file_bytes("talk") == before
     }
+  })
+}
+
+// ## Who can read a copy
+
+fn set_mode(path: Path, mode: Int) {
+  main_host().run_function(() => file_details.chmod(path, mode))
+}
+
+fn mode_of(path: Path) -> Int? {
+  main_host().run_function(() => file_details.metadata(path, follow: false)?.mode)
+}
+
+test "a copy of a private interview is private" with scenarios {
+  with_talk(() => {
+    set_mode("talk", 0o600)
+    prints("talk speaker CY --out second", ["CY|speaker"])
+    expect mode_of("second") == 0o600
   })
 }
 
