@@ -2,7 +2,6 @@
 
 ## Open questions about the spec
 - **Should `--was` and `--tail` accept a label as it looks?** Here they need its exact characters. So `--was café` is refused if the file has the accent as a separate character, though `find` would match it.
-- **Should a copy made by `-o` be as private as the original?** Here it gets the permissions of any new file, so others may be able to read a copy of a private interview. An edit in place keeps the permissions.
 - **Are `-o`, `-h` or `--` ever labels?** Here each is one only after a `--`. So `divide ANN:1 gat -o negro` writes a file named negro, and `divide ANN:1 well -- yes` has two words. Having only `--out` would end the first.
 
 ## Rules that must always hold
@@ -12,6 +11,7 @@
 4. Nobody's label is discarded. An edit that would discard one is refused, with the label named.
 5. An edit that's refused or interrupted leaves the file as it was, and two edits at once don't undo each other.
 6. What's saved reads back the same, and a damaged file is refused rather than edited.
+7. Nobody who can't read an interview's file can read a copy that `--out` makes of it, even while it's being written.
 
 ## Other rules
 - Children needn't fill their parent. What they leave is a pause.
@@ -33,6 +33,7 @@
 - Escapes such as `\x09` aren't read in `--was` or `--tail`, which need the character itself. So a label that another program saved with a NUL can't be replaced.
 - `-h` and `--` are labels only after a `--`. So `divide ANN:1 well -- yes` has two words.
 - Before `--`, an argument that only starts like `-o` or `-h`, such as `-os`, is refused, since it may be a label. So `-o` needs a space before its file.
+- A copy has mode 0600 if the original's mode or its POSIX access list keeps anyone from reading it, or if a folder that someone can't enter is above the original but not above the copy. It also does if those permissions can't be looked at.
 - `find` matches whole labels. Case matters, but not whether an accent was typed as a separate character. It lists by speaker and then in order, and succeeds even if it finds nothing.
 - A speaker's code has no combining marks.
 - The latest time that a file can hold is 4294967.295 seconds, or about 49 days.

@@ -52,6 +52,8 @@ Each follows `tiers FILE`, and has its own `--help`.
 
 An edit replaces FILE, unless `-o NEW_FILE` names a file that doesn't exist yet. Put `--` before a label that starts with a dash.
 
+An edit in place keeps the file's permissions. If everyone may read FILE, a copy has the permissions of any new file. Otherwise it has mode 0600 from the start, as it does when it leaves a private folder that FILE is in. That can't protect it on a disk that ignores modes, such as a FAT memory stick.
+
 It exits with 1 if an edit is refused or an address isn't found, 2 for a bad command line, and 3 if a file can't be read or written, or is damaged. It also exits with 3 if an edit was saved but its lines couldn't be printed, and the message then says so.
 
 ## What's proved
@@ -86,4 +88,5 @@ Examples and simulations test:
 
 - Reading the command line, including `-o` and labels that start with a dash, the estimates' values, the lines that an edit prints, and refusing a file whose checksum is wrong.
 - That the edited interview is what's written to the file, that a refusal leaves the file alone, that a crash, a power cut or a failing disk leaves the old file or the new one, and that edits made at the same time are all kept.
+- Who can read a copy, even while it's being written, for the modes and POSIX access lists of the original and its folders. Other kinds of access list, such as those of macOS and NFS 4, aren't looked at.
 - Size. On a million sounds, an edit takes under a second and up to about 400 MB.

@@ -3,4 +3,8 @@ stet 55 sha384:26ddffcae810c9e652173bd82c143449b901fbec22662ef3d37be99e9c436ea6b
 // All that this program may access. If its code needs more, stet check says what to add.
 limits src/main.stet
   may edit args
-  only src/storage may use files
+  // To see who may enter the folders above an interview, when it's copied.
+  may read anything
+  only src/storage may use files except files.read
+  only src/storage, src/privacy may use files.read
+  only src/privacy may use system.any_path

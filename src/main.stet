@@ -15,7 +15,7 @@ import ./splitting { Cut }
 import ./storage
 
 // A file is only ever written whole, by the calls that replace it in one step or not at all.
-claim never uses files except [files.read, io.update, io.save_new]
+claim never uses files except [files.read, io.update, io.save_new, io.save_new_private]
 
 // Edits the annotations of an interview, and keeps every tier valid.
 //

@@ -288,6 +288,7 @@ test "a copy of a private interview is private" with scenarios {
     set_mode("talk", 0o600)
     prints("talk speaker CY --out second", ["CY|speaker"])
     expect mode_of("second") == 0o600
+    stops("second speaker DI --out talk", 3, "talk: it already exists")
   })
 }
 
@@ -359,6 +360,15 @@ test "a copy doesn't take an interview out of a private folder" with scenarios {
   })
 }
 
+test "a folder that can't be looked into is taken to be private" with scenarios {
+  with_talk(() => {
+    write_file("a/talk", samples.file_of([ann()]))
+    set_mode("a", 0o311)
+    prints("a/talk speaker CY --out second", ["CY|speaker"])
+    expect mode_of("second") == 0o600
+  })
+}
+
 // ## Crashes and other runs
 
 table Concurrent | arguments: Str {
@@ -379,6 +389,14 @@ test "two commands at once act as if one ran after the other" (
 }
 
 test "whatever fails, the file is the old one or the new one" with scenarios {
-  command = each("talk move ANN:1 --end 2.5", "talk join ANN:1 -o second")
-  with_talk(() => check_all_or_nothing(command))
+  (command, mode) = each(
+    ("talk move ANN:1 --end 2.5", 0o644),
+    ("talk join ANN:1 -o second", 0o644),
+    ("talk join ANN:1 --out second", 0o600),
+  )
+
+  with_talk(() => {
+    set_mode("talk", mode)
+    check_all_or_nothing(command)
+  })
 }
