@@ -121,6 +121,21 @@ test "a label can start with a dash" with scenarios {
   })
 }
 
+test "the label -o is refused before --, and saved after it" with scenarios {
+  with_talk(() => {
+    before = read_file_bytes("talk")
+    outcome = run_command("talk divide ANN:2.1 gat -o negro")
+    expect outcome.exit_code == 2 and outcome.stdout == ""
+    expect outcome.stderr.contains("goes after --") and outcome.stderr.contains("named by --out")
+    expect file_names() == ["talk"] and read_file_bytes("talk") == before
+
+    prints("talk divide ANN:2.1 --out negro -- gat -o", [
+      "ANN:2.1.1|sound|3.000|~3.200|gat", "ANN:2.1.2|sound|~3.200|3.400|-o",
+    ])
+    expect file_names() == ["negro", "talk"] and read_file_bytes("talk") == before
+  })
+}
+
 test "a label that starts with -o or -h isn't taken for that option" with scenarios {
   with_talk(() => {
     stops(
