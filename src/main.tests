@@ -228,20 +228,22 @@ test "find lists each speaker's occurrences, with the word around each" with sce
 
 fn file_names() -> List<Text> { main_host().edit_disk(disk => disk.files.keys().sorted()) }
 
-test "with -o, each edit leaves the original and saves the same result" with scenarios {
-  command = each(
-    "speaker CY",
-    "add BO um --start 0 --end 1",
-    "divide ANN:2.1 s æ t",
-    "translate ANN:2 assis",
-    "label ANN:2.2 up --was down",
-    "remove ANN:2.1",
-    "split ANN:2 --at 3.45",
-    "join ANN:1",
-    "move ANN:1 --end 2.5",
-    "move ANN:1 --by 0.5",
-  )
+// One of each, for when ANN:2.1 has no label.
+const edit_commands: List<Text> = [
+  "speaker CY",
+  "add BO um --start 0 --end 1",
+  "divide ANN:2.1 s æ t",
+  "translate ANN:2 assis",
+  "label ANN:2.2 up --was down",
+  "remove ANN:2.1",
+  "split ANN:2 --at 3.45",
+  "join ANN:1",
+  "move ANN:1 --end 2.5",
+  "move ANN:1 --by 0.5",
+]
 
+test "with -o, each edit leaves the original and saves the same result" with scenarios {
+  command = each(edit_commands)
   with_talk(() => {
     prints("talk label ANN:2.1 '' --was sat", ["ANN:2.1|word|3.000|3.400|"])
     before = read_file_bytes("talk")
@@ -250,6 +252,23 @@ test "with -o, each edit leaves the original and saves the same result" with sce
     expect run_command("talk {command}") == outcome
     expect read_file_bytes("talk") != before
     expect read_file_bytes("second") == read_file_bytes("talk")
+  })
+}
+
+test "no edit takes a dash and a letter for an option, apart from -h" with scenarios {
+  command = each(edit_commands)
+  with_talk(() => {
+    prints("talk label ANN:2.1 '' --was sat", ["ANN:2.1|word|3.000|3.400|"])
+    before = read_file_bytes("talk")
+    for letter in "abcdefgijklmnopqrstuvwxyz".chars {
+      for rest in ["", " second"] {
+        expect run_command("talk {command} -{letter}{rest}").exit_code == 2
+      }
+    }
+
+    expect file_names() == ["talk"] and read_file_bytes("talk") == before
+    help = run_command("talk {command} --help").stdout
+    expect help.contains("--out NEW_FILE") and not help.replace("--out", "").contains("-o")
   })
 }
 
@@ -263,8 +282,8 @@ test "a typed label is saved in the interview, or else the command is refused" (
     with scenarios {
   label = "-" + suffix.map(at => suffix_chars[at]).join("")
 
-  // These two are the options that the help lists.
-  if label == "-o" or label == "-h" { return }
+  // This one asks for the help.
+  if label == "-h" { return }
 
   command = each(
     "add BO _ --start 0 --end 1",
@@ -273,8 +292,8 @@ test "a typed label is saved in the interview, or else the command is refused" (
     "label ANN:2.2 _ --was down",
   )
 
-  // Another word beside it, which only divide has room for, mustn't take its place.
-  words = each("'{label}'", "a '{label}'", "'{label}' a")
+  // Other words beside it, which only divide has room for, mustn't take its place.
+  words = each("'{label}'", "a '{label}'", "'{label}' a", "a '{label}' b")
   with_talk(() => {
     before = read_file_bytes("talk")
     names = file_names()
