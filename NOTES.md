@@ -2,7 +2,6 @@
 
 ## Open questions about the spec
 - **Should `--was` and `--tail` accept a label as it looks?** Here they need its exact characters. So `--was café` is refused if the file has the accent as a separate character, though `find` would match it.
-- **Are `-o`, `-h` or `--` ever labels?** Here each is one only after a `--`. So `divide ANN:1 gat -o negro` writes a file named negro, and `divide ANN:1 well -- yes` has two words. Having only `--out` would end the first.
 
 ## Rules that must always hold
 1. A sound stays inside its word, a word stays inside its utterance, and a translation stays with its utterance.
@@ -32,7 +31,7 @@
 - A label that's typed has to be UTF-8 with no control characters. One that another program saved with them is kept, and shown with escapes such as `\x09`. Direction marks and Unicode's line separators are allowed, and only a refusal escapes them.
 - Escapes such as `\x09` aren't read in `--was` or `--tail`, which need the character itself. So a label that another program saved with a NUL can't be replaced.
 - `-h` and `--` are labels only after a `--`. So `divide ANN:1 well -- yes` has two words.
-- Before `--`, an argument that only starts like `-o` or `-h`, such as `-os`, is refused, since it may be a label. So `-o` needs a space before its file.
+- Before `--`, the argument `-o` is a bad command line, and so is one that only starts like `-o` or `-h`, such as `-os`. The message says that a label with a dash first goes after `--`, and that a copy is named by `--out`.
 - A copy has mode 0600 if the original's mode or its POSIX access list keeps anyone from reading it, or if a folder that someone can't enter is above the original but not above the copy. It also does if those permissions can't be looked at.
 - `find` matches whole labels. Case matters, but not whether an accent was typed as a separate character. It lists by speaker and then in order, and succeeds even if it finds nothing.
 - A speaker's code has no combining marks.

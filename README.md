@@ -50,7 +50,7 @@ Each follows `tiers FILE`, and has its own `--help`.
 | `move ADDRESS [--start T] [--end T] [--alone]` | Moves or measures a boundary, or with `none` for T, leaves it only its order. Whatever shares the boundary follows. With `--alone`, a neighbor or a parent stays where it is. |
 | `move ADDRESS --by SECONDS [--alone]` | Shifts every measured time in an annotation. |
 
-An edit replaces FILE, unless `-o NEW_FILE` names a file that doesn't exist yet. Put `--` before a label that starts with a dash.
+An edit replaces FILE, unless `--out NEW_FILE` names a file that doesn't exist yet. Put `--` before a label that starts with a dash.
 
 An edit in place keeps the file's permissions. If everyone may read FILE, a copy has the permissions of any new file. Otherwise it has mode 0600 from the start, as it does when it leaves a private folder that FILE is in. That can't protect it on a disk that ignores modes, such as a FAT memory stick.
 
@@ -86,7 +86,7 @@ Long runs of random edits are compared with two plain models, one for measured t
 
 Examples and simulations test:
 
-- Reading the command line, including `-o` and labels that start with a dash, the estimates' values, the lines that an edit prints, and refusing a file whose checksum is wrong.
+- Reading the command line, including `--out` and labels that start with a dash, the estimates' values, the lines that an edit prints, and refusing a file whose checksum is wrong.
 - That the edited interview is what's written to the file, that a refusal leaves the file alone, that a crash, a power cut or a failing disk leaves the old file or the new one, and that edits made at the same time are all kept.
 - Who can read a copy, even while it's being written, for the modes and POSIX access lists of the original and its folders. Other kinds of access list, such as those of macOS and NFS 4, aren't looked at.
 - Size. On a million sounds, an edit takes under a second and up to about 400 MB.

@@ -45,7 +45,7 @@ data Saving {
   out: cli.File?,  // write this new file, and leave FILE as it is
 }
 
-Saving is cli.Cli { out as "-o --out NEW_FILE" }
+Saving is cli.Cli { out as "--out NEW_FILE" }
 
 data Adding {
   start: Measured,
@@ -54,7 +54,7 @@ data Adding {
 }
 
 Adding is cli.Cli {
-  start as "--start TIME", end as "--end TIME", out as "-o --out NEW_FILE"
+  start as "--start TIME", end as "--end TIME", out as "--out NEW_FILE"
 }
 
 data Labeling {
@@ -62,7 +62,7 @@ data Labeling {
   out: cli.File?,  // write this new file, and leave FILE as it is
 }
 
-Labeling is cli.Cli { was as "--was OLD_TEXT", out as "-o --out NEW_FILE" }
+Labeling is cli.Cli { was as "--was OLD_TEXT", out as "--out NEW_FILE" }
 
 data Splitting {
   at: Measured?,  // split at this time. With neither --at nor --before, the split has only an order
@@ -72,7 +72,7 @@ data Splitting {
 } where at is none or before is none, "give --at or --before, but not both"
 
 Splitting is cli.Cli {
-  at as "--at TIME", before as "--before N", out as "-o --out NEW_FILE"
+  at as "--at TIME", before as "--before N", out as "--out NEW_FILE"
 }
 
 fn Splitting.cut(self) -> Cut {
@@ -94,7 +94,7 @@ Moving is cli.Cli {
   start as "--start TIME"
   end as "--end TIME"
   by as "--by SECONDS"
-  out as "-o --out NEW_FILE"
+  out as "--out NEW_FILE"
 }
 
 fn Moving.change(self) -> Edit {
@@ -162,14 +162,15 @@ fn report(exit_code: u8, message: Str) -> u8 {
   exit_code
 }
 
-// cli would read the labels -os and -hh as -o s and -h -h, and succeed without saving them.
+// cli would read the label -hh as -h -h, and succeed without saving it. It would refuse -o, which
+// may be meant as a label or as --out, but without saying what to type.
 fn read_options() -> Options {
   for argument in Env.args() {
     if argument == "--" { break }
-    if argument.size > 2 and (argument.starts_with("-o") or argument.starts_with("-h")) {
+    if argument.starts_with("-o") or (argument.starts_with("-h") and argument != "-h") {
       fail cli.invalid(
         "tiers",
-        "a label with a dash first goes after --, --was= or --tail=, and -o needs a space after it",
+        "a label with a dash first goes after --, --was= or --tail=, and a copy is named by --out",
       )
     }
   }

@@ -53,10 +53,10 @@ test "show takes a speaker or an annotation" with scenarios {
 
 test "--out leaves the original, and no file is ever overwritten" with scenarios {
   with_talk(() => {
-    prints("talk speaker CY -o second", ["CY|speaker"])
+    prints("talk speaker CY --out second", ["CY|speaker"])
     prints("second show CY", ["CY|speaker"])
     stops("talk show CY", 1, "there's no speaker CY")
-    stops(each("talk new", "second speaker DI -o talk"), 3, "talk: it already exists")
+    stops(each("talk new", "second speaker DI --out talk"), 3, "talk: it already exists")
   })
 }
 
@@ -136,12 +136,12 @@ test "the label -o is refused before --, and saved after it" with scenarios {
   })
 }
 
-test "a label that starts with -o or -h isn't taken for that option" with scenarios {
+test "a label that starts with -o or -h isn't taken for an option" with scenarios {
   with_talk(() => {
     stops(
       each("talk divide ANN:2.1 gat -os", "talk add BO -hh --start 0 --end 1"),
       2,
-      "a label with a dash first goes after --, --was= or --tail=, and -o needs a space after it "
+      "a label with a dash first goes after --, --was= or --tail=, and a copy is named by --out "
         + "(see --help)",
     )
     expect read_file_bytes("s") is none
@@ -242,12 +242,12 @@ const edit_commands: List<Text> = [
   "move ANN:1 --by 0.5",
 ]
 
-test "with -o, each edit leaves the original and saves the same result" with scenarios {
+test "with --out, each edit leaves the original and saves the same result" with scenarios {
   command = each(edit_commands)
   with_talk(() => {
     prints("talk label ANN:2.1 '' --was sat", ["ANN:2.1|word|3.000|3.400|"])
     before = read_file_bytes("talk")
-    outcome = run_command("talk {command} -o second")
+    outcome = run_command("talk {command} --out second")
     expect outcome.exit_code == 0 and read_file_bytes("talk") == before
     expect run_command("talk {command}") == outcome
     expect read_file_bytes("talk") != before
@@ -410,7 +410,7 @@ table Concurrent | arguments: Str {
   join           | "talk join ANN:1"
   add            | "talk add BO um --start 0 --end 1"
   speaker        | "talk speaker CY"
-  to_new_file    | "talk join ANN:1.1 -o second"
+  to_new_file    | "talk join ANN:1.1 --out second"
   new_file       | "second new"
   show           | "talk show"
 }
@@ -425,7 +425,7 @@ test "two commands at once act as if one ran after the other" (
 test "whatever fails, the file is the old one or the new one" with scenarios {
   (command, mode) = each(
     ("talk move ANN:1 --end 2.5", 0o644),
-    ("talk join ANN:1 -o second", 0o644),
+    ("talk join ANN:1 --out second", 0o644),
     ("talk join ANN:1 --out second", 0o600),
   )
 
