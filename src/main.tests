@@ -114,6 +114,32 @@ test "a labeled annotation can only be removed once its label is cleared" with s
   })
 }
 
+test "--was and --tail match an accent however it was typed" with scenarios {
+  (pao, cafe) = each(("pa\u{303}o", "cafe\u{301}"), ("pão", "café"))
+  (was, tail) = each(("pão", "e café"), ("pa\u{303}o", "e cafe\u{301}"))
+  with_talk(() => {
+    prints("talk add BO '{pao} e {cafe}' --start 1 --end 2", [
+      "BO:1|utterance|1.000|2.000|{pao} e {cafe}",
+    ])
+    prints("talk split BO:1 --at 1.5 --tail '{tail}'", [
+      "BO:1|utterance|1.000|1.500|{pao}",
+      "BO:2|utterance|1.500|2.000|e {cafe}",
+    ])
+    stops(
+      "talk label BO:1 gato --was {each("pao", "Pão", "páo", "ão")}",
+      1,
+      "refused: it would discard the label of BO:1 \"{pao}\" "
+        + "(to correct a label, give the old one with --was)",
+    )
+    prints("talk label BO:1 gato --was {was}", ["BO:1|utterance|1.000|1.500|gato"])
+    prints("talk show BO", [
+      "BO|speaker",
+      "BO:1|utterance|1.000|1.500|gato",
+      "BO:2|utterance|1.500|2.000|e {cafe}",
+    ])
+  })
+}
+
 test "a label can start with a dash" with scenarios {
   with_talk(() => {
     prints("talk label ANN:2.2 --was down -- -ing", ["ANN:2.2|word|3.500|3.900|-ing"])
