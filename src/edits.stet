@@ -46,7 +46,8 @@ pub fn apply(track: Track, target: Place?, change: Edit) -> Track {
         same_labels(track, result) and keeps_parents(track, result)
       :split(_, _) | :join => same_writing(track, result)
       :add(_, _, _) | :divide(_) | :translate(_) | :remove => keeps_labels(track, result, "")
-      :relabel(_, was) => keeps_labels(track, result, was)
+      :relabel(_, was) =>
+        target is some(place) and keeps_labels(track, result, removing.given_up(track, place, was))
     }
   }
 

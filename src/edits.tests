@@ -1,5 +1,6 @@
 // Long runs of random edits. Times come from a short range, so that they often tie.
 import random { Rng }
+import unicode
 import ./layers
 import ./listing
 import ./model { Item }
@@ -11,7 +12,9 @@ fn any_time(edit rng: Rng, near: Millis?) -> Millis {
   u32(if near is some(time) { max(Int(time) - 3, 0) + rng.below(9) } else { rng.below(50) })
 }
 
-fn any_label(edit rng: Rng) -> Text { ["", "", "a", "b c"][rng.below(4)] }
+fn any_label(edit rng: Rng) -> Text {
+  ["", "", "", "", "a", "b c", "b é", "b e\u{301}"][rng.below(8)]
+}
 
 fn any_target(edit rng: Rng, track: Track) -> Place? {
   tier = Tier.all[rng.below(4)]
@@ -195,7 +198,7 @@ fn nearby_edit(edit rng: Rng, track: Track, target: Place?) -> Edit {
   start = if target is some(place) { track.at(place).start } else { 0 }
   end = if target is some(place) { track.at(place).end } else { track.boundaries.size }
   inner = start + rng.below(end - start + 1)
-  tail = ["", "", "c", "a"][rng.below(4)]
+  tail = ["", "", "", "", "c", "a", "é", "e\u{301}"][rng.below(8)]
   is_alone = rng.below(2) == 0
   match rng.below(12) {
     0 | 1 | 2 => {
@@ -283,4 +286,57 @@ test "each address finds its annotation, and the listings have each one once" (s
 
   expect listing.outline(track, none).lines().sorted().join("\n") == lines.sorted().join("\n")
   expect listing.occurrences(track, "a") == occurrences
+}
+
+// ## Accents
+
+// Letters and marks that combine in many ways: with two accents in either order, as a Korean
+// syllable, or as another character that's the same letter.
+const pieces: List<Text> = [
+  "e",
+  "E",
+  "é",
+  "è",
+  "ẹ",
+  "ệ",
+  "\u{301}",
+  "\u{302}",
+  "\u{323}",
+  " ",
+  "한",
+  "\u{11ab}",
+  "하",
+  "\u{212b}",
+]
+
+fn accented_label(edit rng: Rng) -> Text {
+  List.filled_by(rng.below(6), _ => pieces[rng.below(pieces.size)]).join("")
+}
+
+// Returns an ending of `label` as some keyboard would type it, or now and then another label.
+fn typed_ending(edit rng: Rng, label: Str) -> Text {
+  chars = [unicode.nfc(label), unicode.nfd(label), label, accented_label(edit rng)][rng.below(
+    4
+  )].char_list()
+  skipped = if rng.below(2) == 0 { 0 } else { rng.below(chars.size + 1) }
+  ending = chars[skipped..].map(c => "{c}").join("")
+  if rng.below(3) == 0 { unicode.nfc(ending) } else { ending }
+}
+
+test "with any accents, the same labels are replaced and split as in the model" (seed: u64) {
+  var rng = random.new(seed)
+  target = Place { tier: :utterance, index: 0 }
+  for _ in 0..100 {
+    label = accented_label(edit rng)
+    typed = typed_ending(edit rng, label)
+    var track = apply(Track { speaker: "A" }, none, :add(0, 9, label))
+    change: Edit = if rng.below(2) == 0 {
+      :split(:at(5), typed)
+    } else {
+      :relabel(typed_ending(edit rng, label), typed)
+    }
+
+    check_against_model(edit track, target, change)
+    if change is :split(_, _) { expect writing(track, :utterance) == label.replace(" ", "") }
+  }
 }

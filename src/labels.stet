@@ -1,4 +1,5 @@
 // The text of labels, and what it means to keep them.
+import unicode
 import ./tracks { Annotation, Track }
 
 fn is_control(c: Char) -> Bool { c is '\u{0}'..='\u{1f}' | '\u{7f}'..='\u{9f}' }
@@ -16,6 +17,9 @@ pub fn printable(label: Str) -> Text {
 expect printable("tʃ\t\u{1b}[2J") == `tʃ\x09\x1b[2J`
 
 // ## Terms for claims
+
+// The two differ at most in how their accents were typed.
+pub spec fn is_spelled(label: Str, typed: Str) -> Bool { unicode.nfc(label) == unicode.nfc(typed) }
 
 pub spec fn labels_on(tier: [Annotation]) -> [Text] { tier.map(each => each.label) }
 

@@ -1,5 +1,6 @@
 // A slow, plain model of the edits, for tracks whose times are all measured. It has no boundary
 // table: each annotation just has its two times.
+import unicode
 import ./edits { Edit }
 import ./moving { Edge }
 import ./tracks { Tier }
@@ -35,7 +36,10 @@ pub fn edited(items: List<Item>, target: Item?, change: Edit) -> List<Item>? {
       items + [Item { ..it, tier: :translation, label }]
     }
     :relabel(label, was) => {
-      if it.label != was and (it.label == "" or it.label != label) { return none }
+      if unicode.nfd(it.label) != unicode.nfd(was) and (it.label == "" or it.label != label) {
+        return none
+      }
+
       others + [Item { ..it, label }]
     }
     :remove => {

@@ -2,6 +2,7 @@
 //
 // An item's start and end are *points*, which say only what comes before what. They're far apart,
 // so an edit can put new ones between them and renumber nothing. Some points have a time.
+import unicode
 import ./edits { Edit }
 import ./model { Item, is_in_family, is_within }
 import ./moving { Edge }
@@ -171,7 +172,7 @@ fn divided(take draft: Draft, parent: Item, labels: [Text]) -> Draft {
 }
 
 fn split(take draft: Draft, target: Item, cut: Cut, tail: Str) -> Draft {
-  rest = target.label.strip_suffix(tail) else fail Refused {}
+  (rest, ending) = parted(target.label, tail)
   point = cut_point(draft, target, cut)
   if cut is :at(time) { draft.times[point] = time }
 
@@ -185,10 +186,20 @@ fn split(take draft: Draft, target: Item, cut: Cut, tail: Str) -> Draft {
   for edit item in draft.items {
     if item.tier != target.tier or tail.is_empty() { continue }
     if item.end == point { item.label = rest.trim_end() }
-    if item.start == point { item.label = tail }
+    if item.start == point { item.label = ending }
   }
 
   draft
+}
+
+// Tries every ending of the label, for one that's `tail` however its accents were typed.
+fn parted(label: Str, tail: Str) -> (Str, Str) {
+  for at in 0..=label.size {
+    ending = label.slice(at, label.size) else continue
+    if unicode.nfd(ending) == unicode.nfd(tail) { return (label[..at], ending) }
+  }
+
+  fail Refused {}
 }
 
 fn cut_point(draft: Draft, target: Item, cut: Cut) -> Int {

@@ -1,6 +1,6 @@
 // Edits that could take a label away, and so are refused if they would.
 import ./boundaries
-import ./labels { keeps_labels, uses_of }
+import ./labels { is_spelled, keeps_labels, uses_of }
 import ./layers { in_order, is_layered, is_valid }
 import ./refusals { Refusal, name }
 import ./rows { is_in_family, rows_of, rows_on }
@@ -12,16 +12,16 @@ pub fn relabel(track: Track, target: Place, label: Str, was: Str) -> Track {
   proved require is_valid(track)
   claim if succeeds { is_valid(result) and result.speaker == track.speaker }
   claim if succeeds { result.boundaries == track.boundaries }
-  claim if succeeds { keeps_labels(track, result, was) }
+  claim if succeeds { keeps_labels(track, result, given_up(track, target, was)) }
   claim if succeeds { is_relabeled(track, result, target, label) }
 
   // It's refused, with the label named, just when that would be lost without being spelled out.
   claim (fails Refusal.replaces(_))
     == (track.at(target).label != ""
-      and track.at(target).label != was
+      and not is_spelled(track.at(target).label, was)
       and track.at(target).label != label)
   claim if fails Refusal.replaces(named) { named == name(track, target) }
-  claim if track.at(target).label == was { succeeds }
+  claim if is_spelled(track.at(target).label, was) { succeeds }
 
   current = track.at(target).label
   if current != was {
@@ -32,6 +32,11 @@ pub fn relabel(track: Track, target: Place, label: Str, was: Str) -> Track {
   var edited = copy track
   edited.at(target).label = label
   edited
+}
+
+// The target's label if `was` spells it out, and otherwise no label.
+pub spec fn given_up(track: Track, target: Place, was: Str) -> Str {
+  if is_spelled(track.at(target).label, was) { track.at(target).label } else { "" }
 }
 
 // The target has the label, and nothing else has changed.
