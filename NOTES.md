@@ -1,7 +1,7 @@
 # Notes
 
 ## Open questions about the spec
-- **Should `--was` and `--tail` accept a label as it looks?** Here they need its exact characters. So `--was café` is refused if the file has the accent as a separate character, though `find` would match it.
+None.
 
 ## Rules that must always hold
 1. A sound stays inside its word, a word stays inside its utterance, and a translation stays with its utterance.
@@ -11,6 +11,7 @@
 5. An edit that's refused or interrupted leaves the file as it was, and two edits at once don't undo each other.
 6. What's saved reads back the same, and a damaged file is refused rather than edited.
 7. Nobody who can't read an interview's file can read a copy that `--out` makes of it, even while it's being written.
+8. A label is only replaced when `--was` spells it out, however its accents were typed. A split never changes a label's characters, apart from the spaces at the cut.
 
 ## Other rules
 - Children needn't fill their parent. What they leave is a pause.
@@ -29,6 +30,8 @@
 - A refused move names each label that it would squeeze out, at either edge, if it pushed along the times that it passed.
 - A refusal names up to 50 labels, and counts the rest.
 - A label that's typed has to be UTF-8 with no control characters. One that another program saved with them is kept, and shown with escapes such as `\x09`. Direction marks and Unicode's line separators are allowed, and only a refusal escapes them.
+- `--tail` has to start between two of the saved characters, so it can take an accent from its letter only if that was saved as a separate character.
+- Giving a label again needs no `--was` if it has just the same characters. Retyping its accents does, since that replaces it.
 - Escapes such as `\x09` aren't read in `--was` or `--tail`, which need the character itself. So a label that another program saved with a NUL can't be replaced.
 - `-h` and `--` are labels only after a `--`. So `divide ANN:1 well -- yes` has two words.
 - Before `--`, the argument `-o` is a bad command line, and so is one that only starts like `-o` or `-h`, such as `-os`. The message says that a label with a dash first goes after `--`, and that a copy is named by `--out`.

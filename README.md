@@ -50,6 +50,8 @@ Each follows `tiers FILE`, and has its own `--help`.
 | `move ADDRESS [--start T] [--end T] [--alone]` | Moves or measures a boundary, or with `none` for T, leaves it only its order. Whatever shares the boundary follows. With `--alone`, a neighbor or a parent stays where it is. |
 | `move ADDRESS --by SECONDS [--alone]` | Shifts every measured time in an annotation. |
 
+`--was` and `--tail` match as `find` does: it doesn't matter whether an accent is a separate character, but case does, and so does a missing or different accent. A split's halves keep the characters that were saved, and a new label is saved just as it's typed.
+
 An edit replaces FILE, unless `--out NEW_FILE` names a file that doesn't exist yet. Put `--` before a label that starts with a dash.
 
 An edit in place keeps the file's permissions. If everyone may read FILE, a copy has the permissions of any new file. Otherwise it has mode 0600 from the start, as it does when it leaves a private folder that FILE is in. That can't protect it on a disk that ignores modes, such as a FAT memory stick.
@@ -61,7 +63,7 @@ It exits with 1 if an edit is refused or an address isn't found, 2 for a bad com
 For every edit that succeeds, on any file that was accepted:
 
 - **The tiers stay valid.** Each word is inside an utterance, each sound is inside a word, and each translation has the span of an utterance. Annotations on a tier don't overlap or have zero length, measured times agree with their order, and each boundary belongs to an annotation. A file that breaks one of those rules is never accepted.
-- **Each label stays with its annotation.** A new label goes on the annotation that it was given for. A split's halves have the label's two parts, apart from spaces between them, and a join has both labels in order. The only label that's ever lost is the one that `--was` spells out.
+- **Each label stays with its annotation.** A new label goes on the annotation that it was given for. A split's halves have the label's two parts, in the characters that were saved and apart from spaces between them, and the second is what `--tail` spells, which is checked on every call. A join has both labels in order. The only label that's ever lost is the one that `--was` spells out, however its accents were typed.
 - **Each measured time stays with its annotation,** unless the edit changes that edge. A move gives the edges that it names just the times asked for, and `--by` shifts just the measured times from the annotation's start to its end. Whatever shares those boundaries follows, or with `--alone`, only the annotation's own dependents do.
 - **No estimate is saved as a measurement.** The only new times are those that the edit gives or shifts. An unmeasured edge that the edit doesn't move stays unmeasured, unless it's caught between a new time and an equal one that was already measured.
 - **Nothing else comes or goes.** Each tier keeps its annotations in order, apart from those that the edit adds, removes, splits or joins. A split may also cut one unlabeled word and one unlabeled sound. A move changes no annotation's parent.
@@ -69,7 +71,7 @@ For every edit that succeeds, on any file that was accepted:
 
 It's also proved that:
 
-- `remove` is refused just when a label would be lost, and its refusal lists each such label, though the message stops at 50. `label` is refused, with the old label, whenever it would replace one that `--was` doesn't spell out.
+- `remove` is refused just when a label would be lost, and its refusal lists each such label, though the message stops at 50. `label` is refused, with the old label, whenever it would replace one that `--was` doesn't spell out, and never when `--was` does.
 - The bytes of every interview are accepted again, and read back exactly the same. No two speakers in an interview have the same code.
 - The times that are worked out for a listing count as measured just where the file has them measured.
 
@@ -80,6 +82,7 @@ The proofs of edits start once the address has been looked up, and those of refu
 Long runs of random edits are compared with two plain models, one for measured times and one for any mix of measured and unmeasured boundaries. That tests:
 
 - That an edit is refused only when it has to be, and always when an estimate would have to decide.
+- That `--tail` finds the ending that it spells, however either has its accents.
 - Which unmeasured edges share a boundary afterward, and that children stay with the right parent through edits other than a move, such as a split at an unmeasured word.
 - That a refusal's message names just the labels at stake, at their addresses. For a split, that's the outermost one that it would cut through.
 - That each address finds its annotation, and that `show` and `find` list the right ones.

@@ -16,6 +16,24 @@ pub fn printable(label: Str) -> Text {
 
 expect printable("tʃ\t\u{1b}[2J") == `tʃ\x09\x1b[2J`
 
+// Returns the ending of `label` that `typed` spells, in the characters that were saved. Keyboards
+// differ on whether an accent is a separate character.
+pub fn ending_like(label: Str, typed: Str) -> Str? {
+  claim if result is some(ending) { is_spelled(ending, typed) }
+
+  // Texts that look alike have the same size once their accents are separate, so one ending at most
+  // is worth comparing.
+  var start = label.size, missing = unicode.nfd(typed).size
+  for c in reverse label.char_list() {
+    if missing <= 0 { break }
+    start -= c.utf8_size()
+    missing -= unicode.nfd("{c}").size
+  }
+
+  ending = label[start..]
+  if unicode.nfc(ending) == unicode.nfc(typed) { ending } else { none }
+}
+
 // ## Terms for claims
 
 // The two differ at most in how their accents were typed.

@@ -58,7 +58,7 @@ Adding is cli.Cli {
 }
 
 data Labeling {
-  was: Text = "",  // the label to replace, spelled exactly
+  was: Text = "",  // the label to replace, spelled out in full
   out: cli.File?,  // write this new file, and leave FILE as it is
 }
 

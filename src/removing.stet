@@ -1,4 +1,5 @@
 // Edits that could take a label away, and so are refused if they would.
+import unicode
 import ./boundaries
 import ./labels { is_spelled, keeps_labels, uses_of }
 import ./layers { in_order, is_layered, is_valid }
@@ -7,7 +8,7 @@ import ./rows { is_in_family, rows_of, rows_on }
 import ./times { adds_no_time }
 import ./tracks { Annotation, Place, Tier, Track }
 
-// A label is only replaced by someone who spells it out, as `was`.
+// A label is only replaced by someone who spells it out as `was`, however they type its accents.
 pub fn relabel(track: Track, target: Place, label: Str, was: Str) -> Track {
   proved require is_valid(track)
   claim if succeeds { is_valid(result) and result.speaker == track.speaker }
@@ -24,7 +25,7 @@ pub fn relabel(track: Track, target: Place, label: Str, was: Str) -> Track {
   claim if is_spelled(track.at(target).label, was) { succeeds }
 
   current = track.at(target).label
-  if current != was {
+  if unicode.nfc(current) != unicode.nfc(was) {
     if current.is_empty() { fail Refusal.not_labeled(name(track, target)) }
     if current != label { fail Refusal.replaces(name(track, target)) }
   }

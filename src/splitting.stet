@@ -1,6 +1,8 @@
 // Splitting an annotation in two.
 import ./boundaries
-import ./labels { labels_on, same_labels, same_writing, without_spaces, writing, writing_is_local }
+import ./labels {
+  is_spelled, labels_on, same_labels, same_writing, without_spaces, writing, writing_is_local,
+}
 import ./layers { in_order, is_layered, is_valid, times_rise, uses_every_boundary }
 import ./refusals { Refusal, name }
 import ./rows {
@@ -14,8 +16,8 @@ pub type Cut =
   | before_part(Int)  // At the start of this word or sound, from 1, whether or not it's measured.
   | unmeasured
 
-// The first half keeps the label and any translation. `tail` is the end of the label, which goes to
-// the second half.
+// The first half keeps the label and any translation. `tail` spells the end of the label, which
+// goes to the second half as it was saved.
 pub fn split(track: Track, target: Place, cut: Cut, tail: Str) -> Track {
   proved require is_valid(track)
   claim if succeeds { is_valid(result) and result.speaker == track.speaker }
@@ -30,7 +32,9 @@ pub fn split(track: Track, target: Place, cut: Cut, tail: Str) -> Track {
   }
 
   if target.tier == :translation { fail Refusal.follows_utterance }
-  head = head_of(track.at(target).label, tail) else fail Refusal.not_the_tail(name(track, target))
+  label = track.at(target).label
+  ending = labels.ending_like(label, tail) else fail Refusal.not_the_tail(name(track, target))
+  head = head_of(label, ending) else panic("it's an ending of the label")
 
   var edited = copy track
   boundary = find_or_make_boundary(edit edited, target, cut)
@@ -39,7 +43,7 @@ pub fn split(track: Track, target: Place, cut: Cut, tail: Str) -> Track {
   }
 
   spec spaced = edited
-  cut_tiers(edit edited, target, boundary, head, tail, track)
+  cut_tiers(edit edited, target, boundary, head, ending, track)
   prove every tier: Tier { rows_on(spaced, tier) == rows_on(track, tier) }
   edited
 }
@@ -51,8 +55,17 @@ pub spec fn is_split(before: Track, after: Track, target: Place, cut: Cut, tail:
 
   label = before.at(target).label
   head = after.at(target).label
-  is_head(label, head, tail) and every tier: Tier {
-    is_split_on(before, after, target, tier, cut_time(before, target, cut), head.bytes, tail.bytes)
+  ending = after.on(target.tier)[target.index + 1].label
+  is_head(label, head, ending) and is_spelled(ending, tail) and every tier: Tier {
+    is_split_on(
+      before,
+      after,
+      target,
+      tier,
+      cut_time(before, target, cut),
+      head.bytes,
+      ending.bytes,
+    )
   }
 }
 
@@ -136,6 +149,7 @@ fn cut_tiers(
   claim if succeeds { uses_every_boundary(track) }
   claim if succeeds { same_writing(old track, track) }
   claim if succeeds { track.at(target).label == head }
+  claim if succeeds { track.on(target.tier)[target.index + 1].label == tail }
   claim if succeeds {
     every tier: Tier {
       is_split_on(

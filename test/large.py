@@ -55,7 +55,7 @@ def interview():
 def tiers(*arguments, code=0):
     began = time.monotonic()
     run = subprocess.run([os.environ["PROGRAM"], "large.tier", *arguments], capture_output=True)
-    print(f"{time.monotonic() - began:.2f} s: {' '.join(arguments[:6])}")
+    print(f"{time.monotonic() - began:.2f} s: {' '.join(arguments[:6])[:80]}")
     assert run.returncode == code, (arguments[:6], run.returncode, run.stderr)
     return (run.stderr if code else run.stdout).decode()
 
@@ -81,7 +81,17 @@ tiers("move", "ANN:2", "--by", "-0.5")
 tiers("add", "ANN", "um", "--start", "4.2", "--end", "4.8")
 tiers("translate", "ANN:2", "")
 tiers("divide", "ANN:2", *[""] * 20_000)
-tiers("label", "ANN:2", "", "--was", "um")
+
+# A label about as long as an argument can be, saved with separate accents and typed without.
+tiers("label", "ANN:2", "e\u0301" * 40_000, "--was", "um")
+tiers("split", "ANN:2", "--before", "2", "--tail", "\u00e9" * 39_999)
+tiers("label", "ANN:3", "", "--was", "\u00e9" * 39_999)
+tiers("join", "ANN:2")
+tiers("label", "ANN:2", "", "--was", "\u00e9")
 tiers("remove", "ANN:2")
 with open("large.tier", "rb") as file:
     assert file.read() == original
+
+os.chmod("large.tier", 0o600)
+tiers("join", "ANN:1", "--out", "copy.tier")
+assert os.stat("copy.tier").st_mode & 0o777 == 0o600
