@@ -8,10 +8,12 @@ None.
 2. Two annotations on one tier never overlap, and each ends after it starts.
 3. An estimated time is never saved as a measured one.
 4. Nobody's label is discarded. An edit that would discard one is refused, with the label named.
-5. An edit that's refused or interrupted leaves the file as it was, and two edits at once don't undo each other.
+5. An edit that's refused or interrupted leaves the file as it was, and two edits at once don't undo each other. An import or an export that fails or is interrupted leaves no partial file.
 6. What's saved reads back the same, and a damaged file is refused rather than edited.
-7. Nobody who can't read an interview's file can read a copy that `--out` makes of it, even while it's being written.
+7. Nobody who can't read an interview's file or a TextGrid can read a file that `--out` or `import` makes from it, even while it's being written.
 8. A label is only replaced when `--was` spells it out, however its accents were typed. A split never changes a label's characters, apart from the spaces at the cut.
+9. Importing what was exported gives exactly the same interview, so no estimate comes back as a measurement.
+10. An import keeps every label of every tier that wasn't skipped, with its speaker, tier and measured times, or else writes nothing.
 
 ## Other rules
 - Children needn't fill their parent. What they leave is a pause.
@@ -19,7 +21,7 @@ None.
 - A move never changes the order of annotations, or an annotation's parent or speaker. It's refused rather than squeeze out or clip another annotation, even one with no label.
 - A measured time that's shifted by `--by` still counts as measured. An annotation with no measured time can't be shifted.
 - `move --by --alone` parts only measured edges. An unmeasured one stays shared with its neighbor, since parting them would record a pause that nobody measured.
-- An estimate never decides anything. If the time for `add` or `split --at` could be on either side of an unmeasured boundary, and it matters which, the edit is refused. A side doesn't count if it's outside the parent or the annotation that's split, or if the new annotation couldn't fit there.
+- An estimate never decides an edit. If the time for `add` or `split --at` could be on either side of an unmeasured boundary, and it matters which, the edit is refused. A side doesn't count if it's outside the parent or the annotation that's split, or if the new annotation couldn't fit there.
 - An unmeasured boundary that an edit catches between two equal measured times can only be at that time, so it becomes one boundary with them.
 - Estimates spread unmeasured boundaries evenly between the speaker's nearest measured ones, rounding down. So an annotation may be shown with no length, if there's less than a millisecond for each.
 - A split is refused if it would cut through a labeled word or sound. It cuts an unlabeled one in two.
@@ -28,7 +30,7 @@ None.
 - An utterance has at most one translation, which can't be split, joined or moved by itself.
 - A parent's label isn't compared with its children's, or changed when theirs are.
 - A refused move names each label that it would squeeze out, at either edge, if it pushed along the times that it passed.
-- A refusal names up to 50 labels, and counts the rest.
+- A refusal names up to 50 labels, annotations, points or tiers, and counts the rest.
 - A label that's typed has to be UTF-8 with no control characters. One that another program saved with them is kept, and shown with escapes such as `\x09`. Direction marks and Unicode's line separators are allowed, and only a refusal escapes them.
 - `--tail` has to start between two of the saved characters, so it can take an accent from its letter only if that was saved as a separate character.
 - Giving a label again needs no `--was` if it has just the same characters. Retyping its accents does, since that replaces it.
@@ -39,3 +41,14 @@ None.
 - `find` matches whole labels. Case matters, but not whether an accent was typed as a separate character. It lists by speaker and then in order, and succeeds even if it finds nothing.
 - A speaker's code has no combining marks.
 - The latest time that a file can hold is 4294967.295 seconds, or about 49 days.
+
+### TextGrids
+- A grid is malformed if anything follows its last tier, or if it isn't valid in its encoding, even in a skipped tier. It needn't end with a line break, so one that's cut between the two halves of a doubled quote in its very last text can't be told from a whole one.
+- Spacing and the numbers in brackets don't matter. The older spellings `ooTextFile short`, `time =` for a point and a heading with no colon are read too.
+- Halves round toward the later time, so -0.0005 is 0.
+- The times of pauses, of whole tiers and of the grid only have to be numbers. Intervals may be listed in any order. A text of only spaces is a label.
+- Both annotations of an overlap are named. An annotation is named once, however many faults it has, and not for a fault of its parent.
+- A point with a wrong mark is refused even if it's at no boundary.
+- A tier of utterances that has only pauses counts as no utterances. Runs of words go by the grid's times, even at an unmeasured boundary, and a translation may hang from such a run.
+- A speaker is made only for a tier that isn't skipped, so `--speaker` does nothing if every tier has a code. A grid with no such tiers gives a file with no speakers.
+- `--pause` has at most three decimals, like other times on the command line.
