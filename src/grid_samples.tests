@@ -1,5 +1,6 @@
 // TextGrids for the tests to start from.
 import ./grids { GridTier, Interval, Point, Time }
+import ./refusals { Problems }
 
 pub const aligned: [u8] = embed "grid_samples/aligned.TextGrid"
 pub const short: [u8] = embed "grid_samples/short.TextGrid"
@@ -15,4 +16,10 @@ pub fn intervals(name: Str, all: [(Int, Int, Str)]) -> GridTier {
 
 pub fn points(name: Str, all: [(Int, Str)]) -> GridTier {
   GridTier { name, items: :points(all.map(((at, mark)) => Point { time: time(at), mark })) }
+}
+
+// Returns the lines of a refusal, which are none if it succeeds.
+pub fn problems<T>(attempt: fn() -> T fails Problems) -> List<Text> {
+  _ = attempt() catch e { return e.lines() }
+  []
 }

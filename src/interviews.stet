@@ -29,7 +29,7 @@ pub SpeakerError is Shown {
   }
 }
 
-fn is_code(code: Str) -> Bool {
+pub fn is_code(code: Str) -> Bool {
   not code.is_empty()
     and code.chars.all(c => unicode.is_letter(c) or c.is_digit() or c is '_' | '-')
 }

@@ -1,4 +1,4 @@
-// The reasons for refusing an edit, and how they're worded.
+// The reasons for refusing an edit, an import or an export, and how they're worded.
 import ./addresses { Address, address_of }
 import ./times { Millis, seconds }
 import ./tracks { Place, Tier, Track }
@@ -98,4 +98,13 @@ pub fn order_unknown(track: Track, time: Millis, boundary: Size) -> Refusal {
   }
 
   panic("every boundary belongs to an annotation")
+}
+
+// What's in the way of an import or an export. It's all told at once, to be mended in one sitting.
+pub data Problems { all: List<Text> }
+
+pub fn Problems.lines(self) -> List<Text> {
+  var lines = copy @all.first_items(most_named)
+  if @all.size > most_named { lines.push("and {@all.size - most_named} more") }
+  lines
 }

@@ -1,0 +1,69 @@
+// Whose each of a grid's tiers is and what it holds, going by its name.
+import ./grids { GridTier }
+import ./interviews { SpeakerError, is_code }
+import ./refusals { Problems }
+import ./tracks { Tier }
+
+// `kind` is none for the points that mark unmeasured boundaries.
+pub data Role { speaker: Text, kind: Tier? }
+
+// A tier to import, by its position in the grid.
+pub data Source { role: Role, at: Size }
+
+// `speaker` owns the tiers whose names have no code, and `skip` names those to leave out.
+pub data Selection { speaker: Text? = none, skip: List<Text> = [] }
+
+table interval_kind(name: Str) -> Tier? {
+  "utterance" or "utterances"                => :utterance
+  "word" or "words"                          => :word
+  "sound" or "sounds" or "phone" or "phones" => :sound
+  "translation" or "translations"            => :translation
+  else                                       => none
+}
+
+// Returns none unless the tier is named `CODE - KIND`, or `KIND` when there's a `speaker`.
+pub fn role_of(tier: GridTier, speaker: Text?) -> Role? {
+  (first, second) = tier.name.cut_text(" - ")
+  code: Text = if second is none { try speaker } else { first }
+  kind = (second else first).lower_ascii()
+  match tier.items {
+    :intervals(_) => Role { speaker: code, kind: try interval_kind(kind) }
+    :points(_) => if kind == "unmeasured" { Role { speaker: code, kind: none } } else { none }
+  }
+}
+
+pub fn select(grid: [GridTier], selection: Selection) -> List<Source> {
+  var found = List<Source>(), taken = Set<Role>(), problems = List<Text>()
+  for name in selection.skip {
+    if grid.all(tier => tier.name != name) { problems.push("there's no tier \"{name}\" to skip") }
+  }
+
+  for at, tier in grid {
+    if selection.skip.has(tier.name) { continue }
+
+    role = role_of(tier, selection.speaker)
+    if role is some(known) and is_code(known.speaker) and not taken.has(known) {
+      taken.add(known)
+      found.push(Source { role: known, at })
+    } else {
+      problems.push("tier \"{tier.name}\": {objection(tier, role)}")
+    }
+  }
+
+  if not problems.is_empty() { fail Problems { all: problems } }
+  found
+}
+
+fn objection(tier: GridTier, role: Role?) -> Text {
+  advice = "so rename it or leave it out with --skip"
+  if role is some(known) {
+    if not is_code(known.speaker) { return "{SpeakerError.bad_code(known.speaker)}" }
+    return "{known.speaker} already has a tier of that kind, {advice}"
+  }
+
+  if role_of(tier, "anyone") is not none { return "it has no speaker, so give one with --speaker" }
+  match tier.items {
+    :intervals(_) => "intervals have to be utterances, words, sounds or translations, {advice}"
+    :points(_) => "the only kind of point tier is unmeasured, {advice}"
+  }
+}

@@ -1,0 +1,55 @@
+import ./grid_samples { intervals, points, problems }
+
+fn named(names: [Str]) -> List<GridTier> { names.map(name => intervals(name, [])) }
+
+test "a kind may have any case, and an interval tier's may have an s" {
+  (name, kind) = each(
+    ("utterance", Tier.utterance),
+    ("Word", Tier.word),
+    ("SOUND", Tier.sound),
+    ("phone", Tier.sound),
+    ("translation", Tier.translation),
+  )
+
+  (prefix, speaker) = each(("", "BO"), ("Åsa - ", "Åsa"), ("- - ", "-"), ("words - ", "words"))
+  tier = intervals("{prefix}{name}{each("", "s", "S")}", [])
+  expect role_of(tier, "BO") == Role { speaker, kind }
+  expect role_of(points("{prefix}Unmeasured", []), "BO") == Role { speaker, kind: none }
+}
+
+test "any other tier is refused by name" {
+  tier = each(
+    named(["style", "", "A - wordss", "A-words", "A - words ", "A - B - words", "A - unmeasured"])
+      + named([" - words", "A B - words"])
+      + [points("A - words", []), points("A - unmeasureds", [])]
+  )
+
+  [line] = problems(() => select([tier], Selection { speaker: "BO" })) else panic("there's one")
+  expect line.starts_with("tier \"{tier.name}\": ")
+}
+
+test "a refusal says what's wrong with each tier" {
+  grid = named(["words", "A - sounds", "A - Phone", "A B - words", "A - style"])
+  advice = "so rename it or leave it out with --skip"
+  expect problems(() => select(grid, Selection { skip: ["style"] })) == [
+    `there's no tier "style" to skip`,
+    `tier "words": it has no speaker, so give one with --speaker`,
+    "tier \"A - Phone\": A already has a tier of that kind, {advice}",
+    `tier "A B - words": "A B" can't be a speaker's code, which has only letters, digits, _ and -`,
+    "tier \"A - style\": intervals have to be utterances, words, sounds or translations, {advice}",
+  ]
+}
+
+test "a tier with no code counts among its speaker's" {
+  grid =
+    each(named(["words", "A - words"]), [points("A - unmeasured", []), points("unmeasured", [])])
+
+  expect select(grid, Selection { speaker: "A" }) fails
+  expect select(grid, Selection { speaker: "a" }).size == 2
+}
+
+test "--skip leaves out every tier of exactly that name" {
+  grid = named(["notes", "A - words", "notes", "A - Words"])
+  expect select(grid, Selection { skip: ["notes", "A - words", "notes"] })
+    == [Source { role: Role { speaker: "A", kind: :word }, at: 3 }]
+}
