@@ -7,11 +7,25 @@ pub type Items = intervals(List<Interval>) | points(List<Point>)
 pub data Interval { start: Time, end: Time, text: Text }
 pub data Point { time: Time, mark: Text }
 
-pub fn GridTier.intervals(self) -> [Interval] { if @items is :intervals(all) { all } else { [] } }
-pub fn GridTier.points(self) -> [Point] { if @items is :points(all) { all } else { [] } }
+pub fn GridTier.intervals(self) -> [Interval] {
+  if @items is :intervals(all) { all } else { [] }
+}
+
+pub fn GridTier.points(self) -> [Point] {
+  if @items is :points(all) { all } else { [] }
+}
 
 // A time that a tier file can't hold is kept as it was written, for a refusal to show.
 pub type Time = too_early(Text) | at(Millis) | too_late(Text)
+
+// Puts times in order. Those that are out of range on one side all tie.
+pub fn Time.rank(self) -> Int {
+  match self {
+    :too_early(_) => -1
+    :at(millis) => millis
+    :too_late(_) => Int(u32.max_value()) + 1
+  }
+}
 
 pub Time is Shown {
   fn text(self) -> Text {

@@ -1,0 +1,56 @@
+// What a grid has for one speaker, before it's known to make a valid track.
+import ./grids { GridTier, Interval, Time }
+import ./sources { Source }
+import ./tracks { Tier }
+
+// The text of an annotation with no label, since an empty text is a pause.
+pub const no_label = "<none>"
+
+pub data Draft {
+  speaker: Text,
+  // The intervals of each Tier that aren't pauses, in order of their starts.
+  given: [List<Interval>; 4],
+  // The utterances that the speaker gets if the grid has none.
+  runs: List<Interval>,
+  unmeasured: Set<Time>,
+}
+
+pub fn Draft.on(self, tier: Tier) -> [Interval] {
+  if tier == :utterance and @given[Int(tier)].is_empty() { @runs } else { @given[Int(tier)] }
+}
+
+// `pause` is the shortest gap between words, in milliseconds, that ends a run.
+pub fn gather(grid: [GridTier], selected: [Source], speaker: Str, pause: Int) -> Draft {
+  own = selected.filter(source => source.role.speaker == speaker)
+  words = annotations(grid, own, :word)
+  runs = runs_of(words, pause)
+  given = [
+    annotations(grid, own, :utterance),
+    words,
+    annotations(grid, own, :sound),
+    annotations(grid, own, :translation),
+  ]
+
+  marked = own.flat_map(source => grid[source.at].points().map(point => point.time))
+  Draft { speaker, given, runs, unmeasured: Set.of(marked) }
+}
+
+fn annotations(grid: [GridTier], own: [Source], tier: Tier) -> List<Interval> {
+  source = own.first_where(each => each.role.kind == tier) else return []
+  var found = grid[source.at].intervals().filter(each => not each.text.is_empty())
+  found.sort_by(each => each.start.rank())
+  found
+}
+
+fn runs_of(words: [Interval], pause: Int) -> List<Interval> {
+  var runs = List<Interval>()
+  for word in words {
+    if runs.last() is some(last) and word.start.rank() - last.end.rank() < pause {
+      if word.end.rank() > last.end.rank() { runs[runs.size - 1].end = word.end }
+    } else {
+      runs.push(Interval { start: word.start, end: word.end, text: no_label })
+    }
+  }
+
+  runs
+}
