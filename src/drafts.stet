@@ -6,6 +6,8 @@ import ./tracks { Tier }
 // The text of an annotation with no label, since an empty text is a pause.
 pub const no_label = "<none>"
 
+pub const unmeasured_mark = "~"
+
 pub data Draft {
   speaker: Text,
   // The intervals of each Tier that aren't pauses, in order of their starts.

@@ -4,6 +4,8 @@ import ./tracks { Annotation, Track }
 
 fn is_control(c: Char) -> Bool { c is '\u{0}'..='\u{1f}' | '\u{7f}'..='\u{9f}' }
 
+pub fn has_control(label: Str) -> Bool { label.chars.any(c => is_control(c)) }
+
 // Another program may have saved a tab, a line break or a terminal's escape in a label.
 pub fn printable(label: Str) -> Text {
   var text = ""
