@@ -1,4 +1,4 @@
-// Every read and write of a tier file goes through here.
+// Every read and write of a file goes through here.
 import io
 import ./interviews { Interview }
 import ./privacy
@@ -8,32 +8,47 @@ pub fn load(path: Path) -> Interview { interviews.decode(io.read(path)) }
 // Fails if the file exists, since it might hold someone's labels.
 pub fn create(path: Path, interview: Interview) { io.save_new(path, interview.encode()) }
 
+// Makes the new file `out` from the bytes of `source`, and keeps it as private. `convert` returns
+// the new bytes and what it has to say, which is returned once they're saved.
+pub fn derive<E>(
+  source: Path,
+  out: Path,
+  convert: pure fn([u8]) -> (List<u8>, Text) fails E,
+) -> Text {
+  // The new file is private unless it was found that it needn't be.
+  claim before io.save_new(saved, _, _) {
+    privacy.may_share(path: source, out: saved) returned true
+  }
+
+  original = io.open(source)
+  (contents, report) = convert(original.read_all())
+
+  // Permissions that can't be looked at, such as those of someone else's folder, may be private.
+  is_shared = privacy.may_share(original, source, out) catch _ { false }
+  if is_shared { io.save_new(out, contents) } else { io.save_new_private(out, contents) }
+  report
+}
+
 // Saves the revised interview as the new file `out`, or else in place, while other runs wait.
 // Returns what `change` had to say, once it's saved.
 pub fn revise<E>(path: Path, out: Path?, change: pure fn(edit Interview) -> Text fails E) -> Text {
   // A copy is private unless it was found that it needn't be.
   claim before io.save_new(saved, _, _) { privacy.may_share(out: saved) returned true }
 
-  var report = ""
   if out is some(new_path) {
-    original = io.open(path)
-    var interview = interviews.decode(original.read_all())
-    report = change(edit interview)
-
-    // Permissions that can't be looked at, such as those of someone else's folder, may be private.
-    is_shared = privacy.may_share(original, path, new_path) catch _ { false }
-    if is_shared {
-      create(new_path, interview)
-    } else {
-      io.save_new_private(new_path, interview.encode())
-    }
-  } else {
-    io.update(path, file => {
-      var interview = interviews.decode(file else fail io.error(path, :missing))
+    return derive(path, new_path, file => {
+      var interview = interviews.decode(file)
       report = change(edit interview)
-      interview.encode()
+      (interview.encode(), report)
     })
   }
+
+  var report = ""
+  io.update(path, file => {
+    var interview = interviews.decode(file else fail io.error(path, :missing))
+    report = change(edit interview)
+    interview.encode()
+  })
 
   report
 }
