@@ -4,6 +4,7 @@ import ./labels
 import ./times { Millis, seconds }
 
 pub type Seconds = Decimal(3)
+pub type Pause = Seconds where it.units > 0, "must be above 0"
 
 const time_rule: Text = "a measured time in seconds, such as 1.25, from 0 to 4294967.295 and with "
   + "at most three decimals (~ marks an estimate, which isn't one)"

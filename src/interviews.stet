@@ -49,8 +49,15 @@ fn check_code(earlier: [Track], code: Str) {
 pub fn Interview.add_speaker(edit self, code: Str) {
   claim @tracks == if succeeds { old @tracks + [Track { speaker: code }] } else { old @tracks }
 
-  check_code(@tracks, code)
-  @tracks.push(Track { speaker: code })
+  @add_track(Track { speaker: code })
+}
+
+pub fn Interview.add_track(edit self, take track: Track) {
+  proved require is_valid(track)
+  claim @tracks == if succeeds { old @tracks + [track] } else { old @tracks }
+
+  check_code(@tracks, track.speaker)
+  @tracks.push(track)
 }
 
 fn Interview.find_speaker(self, code: Str) -> Size {

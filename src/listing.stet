@@ -74,3 +74,8 @@ pub fn occurrences(track: Track, sound: Str) -> Text {
 
   text
 }
+
+// Gives the speaker's code, and how many annotations each tier has.
+pub fn counts(track: Track) -> Text {
+  "{track.speaker}\t{track.tiers.map(tier => "{tier.size}").join("\t")}\n"
+}

@@ -4,13 +4,16 @@
 import cli
 import io
 import ./addresses { Address }
-import ./arguments { Label, Labels, Measured, MeasuredOrNone, Seconds }
+import ./arguments { Label, Labels, Measured, MeasuredOrNone, Pause, Seconds }
 import ./edits { Edit }
+import ./grid_text
+import ./importing
 import ./interviews { Interview }
 import ./labels
 import ./listing
 import ./moving { Edge }
 import ./refusals
+import ./sources { Selection }
 import ./splitting { Cut }
 import ./storage
 
@@ -26,6 +29,11 @@ data Options { file: cli.File, command: Command }
 
 Options is cli.Cli { file as "FILE", command as "COMMAND" }
 
+// The file that the command reads.
+fn Options.source_name(self) -> Str {
+  if @command is :import(grid, _) { grid.text() } else { @file.text() }
+}
+
 type Command =
   | new(codes: List<Text>)                      // start a file, with these speakers
   | speaker(code: Text, Saving)                 // add a speaker
@@ -40,6 +48,17 @@ type Command =
   | join(address: Address, Saving)  // join an annotation to the next one
   | move(address: Address, Moving)  // move an annotation, or its start or end
   | find(sound: Text)  // list a sound's occurrences: speaker, word, start, end and address
+  | import(grid: cli.File, Importing)  // start a file from a Praat TextGrid
+
+data Importing {
+  speaker: Text?,      // whose the tiers are that have no code in their names
+  skip: List<Text>,    // leave out the tiers with this name
+  pause: Pause = 0.3,  // for a speaker with no utterances, the gap between words that starts one
+}
+
+Importing is cli.Cli {
+  speaker as "--speaker CODE", skip as "--skip NAME", pause as "--pause SECONDS"
+}
 
 data Saving {
   out: cli.File?,  // write this new file, and leave FILE as it is
@@ -122,6 +141,14 @@ fn revise(path: Path, out: cli.File?, address: Address, change: Edit) -> Text {
   })
 }
 
+fn import_grid(path: Path, grid: Path, given: Importing) -> Text {
+  selection = Selection { speaker: given.speaker, skip: given.skip }
+  storage.derive(grid, path, file => {
+    interview = importing.interview_of(grid_text.decode(file), selection, given.pause.units)
+    (interview.encode(), interview.tracks.map(track => listing.counts(track)).join(""))
+  })
+}
+
 // Returns what to print.
 fn run(path: Path, command: Command) -> Text {
   match command {
@@ -151,6 +178,7 @@ fn run(path: Path, command: Command) -> Text {
     :move(address, given) => revise(path, given.out, address, given.change())
     :find(sound) =>
       storage.load(path).tracks.map(track => listing.occurrences(track, sound)).join("")
+    :import(grid, given) => import_grid(path, grid.path(), given)
   }
 }
 
@@ -185,7 +213,12 @@ fn main() -> u8 {
       interviews.SpeakerError(why) => report(refused, "{why}")
       addresses.NotFound(why) => report(refused, "{why}")
       refusals.Refusal(why) => report(refused, "refused: {why}")
-      interviews.Unreadable(why) => report(file_failed, "{options.file.text()}: {why}")
+      refusals.Problems(why) => {
+        for line in why.lines() { _ = report(refused, "refused: {line}") }
+        refused
+      }
+      interviews.Unreadable(why) => report(file_failed, "{options.source_name()}: {why}")
+      grid_text.Malformed(why) => report(file_failed, "{options.source_name()}: {why}")
       io.Error(why) => report(file_failed, why.unquoted())
     }
   }
