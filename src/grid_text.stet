@@ -2,6 +2,7 @@
 // form also has headings and a name before each value.
 import scan { Scanner }
 import ./grids { GridTier, Interval, Point, Time }
+import ./times { Millis, seconds }
 
 pub type Malformed = bad_encoding | cut_short | expected(what: Text, line: Int)
 
@@ -159,3 +160,47 @@ fn Reader.expected(self, what: Str) -> Malformed {
   if @input.is_at_end() { return :cut_short }
   :expected(what, scan.position(@input.text, @input.offset()).line)
 }
+
+// ## Writing
+
+// Returns the long form of tiers that run from 0 to `end`. As in Praat, a space follows a value.
+pub fn encode(grid: [GridTier], end: Millis) -> Text {
+  var out = "File type = \"ooTextFile\"\nObject class = \"TextGrid\"\n\n"
+  out.add("xmin = 0.000 \nxmax = {seconds(end)} \n")
+  out.add("tiers? <exists> \nsize = {grid.size} \nitem []: \n")
+  for at, tier in grid {
+    class = if tier.items is :points(_) { "TextTier" } else { "IntervalTier" }
+    out.add("    item [{at + 1}]:\n")
+    out.add("        class = {quote(class)} \n")
+    out.add("        name = {quote(tier.name)} \n")
+    out.add("        xmin = 0.000 \n")
+    out.add("        xmax = {seconds(end)} \n")
+    match tier.items {
+      :intervals(all) => put_intervals(edit out, all)
+      :points(all) => put_points(edit out, all)
+    }
+  }
+
+  out
+}
+
+fn put_intervals(edit out: Text, all: [Interval]) {
+  out.add("        intervals: size = {all.size} \n")
+  for at, each in all {
+    out.add("        intervals [{at + 1}]:\n")
+    out.add("            xmin = {each.start} \n")
+    out.add("            xmax = {each.end} \n")
+    out.add("            text = {quote(each.text)} \n")
+  }
+}
+
+fn put_points(edit out: Text, all: [Point]) {
+  out.add("        points: size = {all.size} \n")
+  for at, each in all {
+    out.add("        points [{at + 1}]:\n")
+    out.add("            number = {each.time} \n")
+    out.add("            mark = {quote(each.mark)} \n")
+  }
+}
+
+fn quote(text: Str) -> Text { `"` + text.replace(`"`, `""`) + `"` }

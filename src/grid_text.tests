@@ -117,3 +117,16 @@ test "bytes that aren't valid in their encoding are refused, and never replaced"
   halved = encoded(long, :big_endian).replace([0xdd, 0x1e], [0, 'x'])
   expect decode(halved) fails Malformed.bad_encoding
 }
+
+test "what's written reads back, whatever its texts are" (
+  name: Text,
+  spans: List<(u32, u32, Text)>,
+  marks: List<(u32, Text)>,
+) {
+  grid: List<GridTier> = [
+    intervals(name, spans.map(each => (Int(each.0), Int(each.1), each.2[..]))),
+    points("\"{name}\"\"", marks.map(each => (Int(each.0), each.1[..]))),
+  ]
+
+  expect decode(encode(grid, 1)) == grid
+}
