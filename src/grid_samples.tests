@@ -5,6 +5,7 @@ import ./refusals { Problems }
 pub const aligned: [u8] = embed "grid_samples/aligned.TextGrid"
 pub const short: [u8] = embed "grid_samples/short.TextGrid"
 pub const cut: [u8] = embed "grid_samples/cut.TextGrid"
+pub const exported: [u8] = embed "grid_samples/exported.TextGrid"
 
 fn time(millis: Int) -> Time { grids.round_time("{millis}e-3") else panic("it's a number") }
 

@@ -6,6 +6,7 @@ import io
 import ./addresses { Address }
 import ./arguments { Label, Labels, Measured, MeasuredOrNone, Pause, Seconds }
 import ./edits { Edit }
+import ./exporting
 import ./grid_text
 import ./importing
 import ./interviews { Interview }
@@ -49,6 +50,7 @@ type Command =
   | move(address: Address, Moving)  // move an annotation, or its start or end
   | find(sound: Text)  // list a sound's occurrences: speaker, word, start, end and address
   | import(grid: cli.File, Importing)  // start a file from a Praat TextGrid
+  | export(Exporting)  // print the interview as a Praat TextGrid
 
 data Importing {
   speaker: Text?,      // whose the tiers are that have no code in their names
@@ -59,6 +61,12 @@ data Importing {
 Importing is cli.Cli {
   speaker as "--speaker CODE", skip as "--skip NAME", pause as "--pause SECONDS"
 }
+
+data Exporting {
+  out: cli.File?,  // write this new file, and print nothing
+}
+
+Exporting is cli.Cli { out as "--out GRID" }
 
 data Saving {
   out: cli.File?,  // write this new file, and leave FILE as it is
@@ -149,6 +157,13 @@ fn import_grid(path: Path, grid: Path, given: Importing) -> Text {
   })
 }
 
+fn export_grid(path: Path, out: cli.File?) -> Text {
+  grid = out else return exporting.grid_of(storage.load(path))
+  storage.derive(path, grid.path(), file => {
+    (exporting.grid_of(interviews.decode(file)).into_bytes(), "")
+  })
+}
+
 // Returns what to print.
 fn run(path: Path, command: Command) -> Text {
   match command {
@@ -179,6 +194,7 @@ fn run(path: Path, command: Command) -> Text {
     :find(sound) =>
       storage.load(path).tracks.map(track => listing.occurrences(track, sound)).join("")
     :import(grid, given) => import_grid(path, grid.path(), given)
+    :export(given) => export_grid(path, given.out)
   }
 }
 

@@ -530,6 +530,31 @@ test "a grid that can't be read is named, and so is a file that's in the way" wi
   })
 }
 
+test "export prints the long form, or writes it to a new file" with scenarios {
+  with_grids(() => {
+    prints("fresh import short --speaker ANN --skip style", ["ANN|1|2|2|1"])
+    expect run_command("fresh export")
+      == CommandResult { stdout: grid_samples.exported.utf8_lossy() }
+    prints("fresh export --out grid", [])
+    expect read_file_bytes("grid") == grid_samples.exported
+    prints("second import grid", ["ANN|1|2|2|1"])
+    expect read_file_bytes("second") == read_file_bytes("fresh")
+    stops("{each("fresh", "talk")} export --out talk", 3, "talk: it already exists")
+  })
+}
+
+test "a refused export writes nothing" with scenarios {
+  with_talk(() => {
+    prints("talk translate ANN:2 '<none>'", ["ANN:2.t|translation|3.000|4.000|<none>"])
+    stops(
+      each("talk export", "talk export --out grid"),
+      1,
+      `refused: ANN:2.t "<none>": that label would be imported as no label`,
+    )
+    expect file_names() == ["talk"]
+  })
+}
+
 // ## Crashes and other runs
 
 table Concurrent | arguments: Str {
