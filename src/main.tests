@@ -555,6 +555,42 @@ test "a refused export writes nothing" with scenarios {
   })
 }
 
+// Each makes the file `second`, from a source whose name takes the place of the _.
+const conversions: List<(Text, Text)> = [
+  ("second import _", "aligned"),
+  ("_ export --out second", "talk"),
+]
+
+test "an import or an export is as private as its source, and the source's folder" with scenarios {
+  (command, source) = each(conversions)
+  (mode, folder_mode) = (each(0o644, 0o640, 0o604, 0o600), each(0o755, 0o700))
+  with_grids(() => {
+    write_file("a/source", read_file_bytes(source) else panic("it exists"))
+    set_mode("a/source", mode)
+    set_mode("a", folder_mode)
+    expect run_command(command.replace("_", "a/source")).exit_code == 0
+    expect mode_of("second") == if mode == 0o644 and folder_mode == 0o755 { 0o644 } else { 0o600 }
+  })
+}
+
+test "nobody else can read a private import or export while it's being written" with scenarios {
+  (command, source) = each(conversions)
+  operation = each(1..=40)
+  with_grids(() => {
+    for name in file_names() { set_mode("./{name}", 0o600) }
+    (outcome, modes) = sim.pause_at_file_operation(
+      operation,
+      1m,
+      () => run_command(command.replace("_", source)),
+      _ => file_names().map(name => mode_of("./{name}")),
+    )
+
+    expect outcome.exit_code == 0
+    if modes is some(seen) { expect seen.all(mode => mode == 0o600) }
+    if operation == 40 { expect modes is none }  // So no operation was left out.
+  })
+}
+
 // ## Crashes and other runs
 
 table Concurrent | arguments: Str {
@@ -585,4 +621,19 @@ test "whatever fails, the file is the old one or the new one" with scenarios {
     set_mode("talk", mode)
     check_all_or_nothing(command)
   })
+}
+
+test "whatever fails, an import or an export makes a whole file or none" with scenarios {
+  (command, source) = each(conversions)
+  mode = each(0o644, 0o600)
+  with_grids(() => {
+    set_mode("./{source}", mode)
+    check_all_or_nothing(command.replace("_", source))
+  })
+}
+
+test "an import or an export takes its turn with another command" with scenarios {
+  (command, source) = each(conversions)
+  other = each("second new", "talk join ANN:1", "second import short --speaker A --skip style")
+  with_grids(() => check_concurrent(command.replace("_", source), other))
 }
