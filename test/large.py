@@ -35,9 +35,9 @@ def annotation(start, end, label):
     return number(start) + number(end) + text(label)
 
 
-def interview():
+def interview(count=UTTERANCES):
     table, utterances, words, sounds, translations = [], [], [], [], []
-    for u in range(UTTERANCES):
+    for u in range(count):
         first = len(table)
         utterances.append(annotation(first, first + 40, "cats and more cats"))
         translations.append(annotation(first, first + 40, "des chats"))
@@ -52,9 +52,10 @@ def interview():
     return body + zlib.crc32(body).to_bytes(4, "big")
 
 
-def tiers(*arguments, code=0):
+def tiers(*arguments, code=0, piped=""):
     began = time.monotonic()
-    run = subprocess.run([os.environ["PROGRAM"], "large.tier", *arguments], capture_output=True)
+    command = [os.environ["PROGRAM"], "large.tier", *arguments]
+    run = subprocess.run(command, input=piped.encode(), capture_output=True)
     print(f"{time.monotonic() - began:.2f} s: {' '.join(arguments[:6])[:80]}")
     assert run.returncode == code, (arguments[:6], run.returncode, run.stderr)
     return (run.stderr if code else run.stdout).decode()
@@ -95,3 +96,29 @@ with open("large.tier", "rb") as file:
 os.chmod("large.tier", 0o600)
 tiers("join", "ANN:1", "--out", "copy.tier")
 assert os.stat("copy.tier").st_mode & 0o777 == 0o600
+
+
+# Its TextGrid takes 220 MB, so that goes through pipes. With no words, every sound is refused.
+grid = tiers("export")
+os.remove("large.tier")
+refusal = tiers("import", "/dev/stdin", "--skip", "ANN - words", code=1, piped=grid)
+assert refusal.count("\n") == 51 and refusal.endswith(" and 999950 more\n")
+assert tiers("import", "/dev/stdin", piped=grid) == "ANN\t25000\t250000\t1000000\t25000\n"
+with open("large.tier", "rb") as file:
+    assert file.read() == original
+
+# A private interview of 78,000 annotations goes there and back, as Praat on Windows might save it.
+original = interview(1500)
+with open("large.tier", "wb") as file:
+    file.write(original)
+os.chmod("large.tier", 0o600)
+assert tiers("export", "--out", "large.TextGrid") == ""
+with open("large.TextGrid", encoding="utf-8") as file:
+    grid = file.read()
+with open("large.TextGrid", "w", encoding="utf-16", newline="\r\n") as file:
+    file.write(grid)
+os.remove("large.tier")
+tiers("import", "large.TextGrid")
+assert os.stat("large.tier").st_mode & 0o777 == 0o600
+with open("large.tier", "rb") as file:
+    assert file.read() == original
