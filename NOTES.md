@@ -52,3 +52,4 @@ None.
 - A tier of utterances that has only pauses counts as no utterances. Runs of words go by the grid's times, even at an unmeasured boundary, and a translation may hang from such a run.
 - A speaker is made only for a tier that isn't skipped, so `--speaker` does nothing if every tier has a code. A grid with no such tiers gives a file with no speakers.
 - `--pause` has at most three decimals, like other times on the command line.
+- Ctrl-C, SIGTERM or SIGHUP during the save of an import, an export or an `--out` copy removes its hidden temporary file. SIGKILL or a power cut may leave that behind, as private as the finished file, but never a partial file under the name that was asked for.

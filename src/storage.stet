@@ -1,5 +1,6 @@
 // Every read and write of a file goes through here.
 import io
+import sockets
 import ./interviews { Interview }
 import ./privacy
 
@@ -25,7 +26,13 @@ pub fn derive<E>(
 
   // Permissions that can't be looked at, such as those of someone else's folder, may be private.
   is_shared = privacy.may_share(original, source, out) catch _ { false }
-  if is_shared { io.save_new(out, contents) } else { io.save_new_private(out, contents) }
+
+  // A signal that ended the program here would leave the save's temporary file behind.
+  (_, received) = sockets.until_signal([:int, :term, :hup], 5s, () => {
+    if is_shared { io.save_new(out, contents) } else { io.save_new_private(out, contents) }
+  })
+
+  if received is some(signal) { Signals.exit_with_signal(signal) }
   report
 }
 

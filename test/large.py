@@ -4,6 +4,7 @@
 The file is written here from FORMAT.md alone, so this checks that page too.
 """
 import os
+import signal
 import subprocess
 import time
 import zlib
@@ -122,3 +123,24 @@ tiers("import", "large.TextGrid")
 assert os.stat("large.tier").st_mode & 0o777 == 0o600
 with open("large.tier", "rb") as file:
     assert file.read() == original
+
+# A signal during the save leaves nothing, not even a hidden file. If it's late, the file is whole.
+for arguments, whole in [
+    (["large.tier", "export", "--out", "made/file"], grid.encode()),
+    (["made/file", "import", "large.TextGrid"], original),
+]:
+    for sent in [signal.SIGINT, signal.SIGTERM, signal.SIGHUP]:
+        os.mkdir("made")
+        run = subprocess.Popen([os.environ["PROGRAM"], *arguments], stdout=subprocess.DEVNULL)
+        while not os.listdir("made") and run.poll() is None:
+            pass
+        run.send_signal(sent)
+        run.wait()
+        if os.path.exists("made/file"):
+            with open("made/file", "rb") as file:
+                assert file.read() == whole
+            os.remove("made/file")
+        else:
+            assert run.returncode == -sent
+        assert os.listdir("made") == []
+        os.rmdir("made")
