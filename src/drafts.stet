@@ -23,6 +23,15 @@ pub fn Draft.on(self, tier: Tier) -> [Interval] {
 
 // `pause` is the shortest gap between words, in milliseconds, that ends a run.
 pub fn gather(grid: [GridTier], selected: [Source], speaker: Str, pause: Int) -> Draft {
+  proved require every source in selected { source.at < grid.size }
+  proved require every source in selected {
+    every other in selected {
+      if other.role == source.role { other.at == source.at }
+    }
+  }
+
+  claim result.speaker == speaker and is_gathered(grid, selected, result)
+
   own = selected.filter(source => source.role.speaker == speaker)
   words = annotations(grid, own, :word)
   runs = runs_of(words, pause)
@@ -35,6 +44,24 @@ pub fn gather(grid: [GridTier], selected: [Source], speaker: Str, pause: Int) ->
 
   marked = own.flat_map(source => grid[source.at].points().map(point => point.time))
   Draft { speaker, given, runs, unmeasured: Set.of(marked) }
+}
+
+// The draft has each annotation of its speaker's tiers, and the times of just their points.
+pub spec fn is_gathered(grid: [GridTier], selected: [Source], draft: Draft) -> Bool {
+  (every source in selected {
+    source.at < grid.size
+      and if source.role.speaker == draft.speaker and source.role.kind is some(tier) {
+        every each in grid[source.at].intervals() {
+          each.text.is_empty() or draft.given[Int(tier)].has(each)
+        }
+      }
+  })
+    and every time: Time {
+      draft.unmeasured.has(time) == any source in selected {
+        source.role.speaker == draft.speaker
+          and any point in grid[source.at].points() { point.time == time }
+      }
+    }
 }
 
 fn annotations(grid: [GridTier], own: [Source], tier: Tier) -> List<Interval> {

@@ -1,20 +1,26 @@
 // Makes an interview from a TextGrid.
-import ./drafts { Draft, no_label }
+import ./drafts { Draft, is_gathered, no_label }
 import ./grids { GridTier, Interval, Time }
 import ./interviews { Interview }
 import ./layers
 import ./misfits
 import ./refusals { Problems }
-import ./sources { Selection }
+import ./sources { Selection, Source, is_selected, role_of }
 import ./times { Millis }
 import ./tracks { Annotation, Tier, Track }
 
 // `pause` is the shortest gap, in milliseconds, between the utterances that are made from words.
 pub fn interview_of(grid: [GridTier], selection: Selection, pause: Int) -> Interview {
-  selected = sources.select(grid, selection)
-  var speakers = List<Text>()
-  for source in selected { speakers.push_unique(source.role.speaker) }
+  // Each label of each tier that isn't skipped is kept, with its speaker, tier and measured times.
+  claim if succeeds {
+    every source in grid {
+      selection.skip.has(source.name)
+        or any track in result.tracks { keeps_tier(track, source, grid, selection) }
+    }
+  }
 
+  selected = sources.select(grid, selection)
+  speakers = speakers_of(selected)
   all_drafts = speakers.map(speaker => drafts.gather(grid, selected, speaker, pause))
   problems = all_drafts.flat_map(draft => {
     selected
@@ -25,8 +31,15 @@ pub fn interview_of(grid: [GridTier], selection: Selection, pause: Int) -> Inter
   if not problems.is_empty() { fail Problems { all: problems } }
 
   var interview = Interview.new()
-  for draft in all_drafts {
+  for done, draft in all_drafts {
+    invariant interview.tracks.size == done
+    invariant every at in 0..done {
+      keeps_tiers(interview.tracks[at], grid, selection)
+        and interview.tracks[at].speaker == speakers[at]
+    }
+
     track = track_of(draft)
+    proof nothing_is_lost(grid, selection, selected, draft, track)
     if layers.flaw(track) is not none { panic("a draft with no misfits makes a valid track") }
     interview.add_track(track) catch _ { panic("each speaker has a good code and one draft") }
   }
@@ -34,8 +47,19 @@ pub fn interview_of(grid: [GridTier], selection: Selection, pause: Int) -> Inter
   interview
 }
 
+// In the order of their first tiers.
+fn speakers_of(selected: [Source]) -> List<Text> {
+  claim every source in selected { result.has(source.role.speaker) }
+
+  var found = List<Text>()
+  for source in selected { found.push_unique(source.role.speaker) }
+  found
+}
+
 // Edges that have the same time share one boundary, whatever tiers they're on.
 fn track_of(draft: Draft) -> Track {
+  claim result.speaker == draft.speaker and is_built(result, draft)
+
   table = edge_times(draft)
   Track {
     speaker: draft.speaker,
@@ -50,20 +74,36 @@ fn track_of(draft: Draft) -> Track {
 }
 
 fn edge_times(draft: Draft) -> List<Millis> {
-  var found = List<Millis>()
-  for tier in Tier.all {
-    for each in draft.on(tier) {
-      found.push(millis_of(each.start))
-      found.push(millis_of(each.end))
-    }
-  }
+  claim result.is_sorted()
+  claim every tier: Tier { has_edges(result, draft.on(tier)) }
 
+  var found = List<Millis>()
+  for tier in Tier.all { put_edges(edit found, draft.on(tier)) }
   found.sort()
   found.dedup()
   found
 }
 
+fn put_edges(edit found: List<Millis>, tier: [Interval]) {
+  claim has_edges(found, tier) and every time in old found { found.has(time) }
+
+  for done, each in tier {
+    invariant has_edges(found, tier[..done])
+    invariant every time in old found { found.has(time) }
+
+    found.push(millis_of(each.start))
+    found.push(millis_of(each.end))
+  }
+}
+
 fn placed(tier: [Interval], table: [Millis]) -> List<Annotation> {
+  proved require table.is_sorted() and has_edges(table, tier)
+  claim result.size == tier.size and every at, each in tier {
+    has_label(result[at], each.text)
+      and is_at(table, result[at].start, each.start)
+      and is_at(table, result[at].end, each.end)
+  }
+
   tier.map(each => Annotation {
     start: position(table, millis_of(each.start)),
     end: position(table, millis_of(each.end)),
@@ -71,9 +111,111 @@ fn placed(tier: [Interval], table: [Millis]) -> List<Annotation> {
   })
 }
 
-fn position(table: [Millis], time: Millis) -> Size { table.partition_point(each => each < time) }
+fn position(table: [Millis], time: Millis) -> Size {
+  proved require table.is_sorted() and table.has(time)
+  claim result < table.size and table[result] == time
+
+  table.partition_point(each => each < time)
+}
 
 fn millis_of(time: Time) -> Millis {
   :at(millis) = time else panic("a time that's out of range is a misfit")
   millis
+}
+
+// ## Terms for claims
+
+// `track` is that of the speaker of `source`, and has each of its intervals that isn't a pause.
+spec fn keeps_tier(track: Track, source: GridTier, grid: [GridTier], selection: Selection) -> Bool {
+  role = role_of(source, selection.speaker) else return false
+  role.speaker == track.speaker and every each in source.intervals() {
+    each.text.is_empty()
+      or (role.kind is some(tier) and any kept in track.on(tier) {
+        has_label(kept, each.text)
+          and has_time(
+            track,
+            kept.start,
+            each.start,
+            is_marked(grid, selection, role.speaker, each.start),
+          )
+          and has_time(
+            track,
+            kept.end,
+            each.end,
+            is_marked(grid, selection, role.speaker, each.end),
+          )
+      })
+  }
+}
+
+spec fn has_label(kept: Annotation, text: Str) -> Bool {
+  if text == "<none>" { kept.label.is_empty() } else { kept.label == text }
+}
+
+spec fn has_time(track: Track, boundary: Size, time: Time, is_unmeasured: Bool) -> Bool {
+  time is :at(millis)
+    and boundary < track.boundaries.size
+    and if is_unmeasured {
+      track.boundaries[boundary] is none
+    } else {
+      track.boundaries[boundary] == millis
+    }
+}
+
+// The speaker has a point at this time, on a tier that isn't skipped.
+spec fn is_marked(grid: [GridTier], selection: Selection, speaker: Str, time: Time) -> Bool {
+  any source in grid {
+    not selection.skip.has(source.name)
+      and role_of(source, selection.speaker) is some(role)
+      and role.speaker == speaker
+      and any point in source.points() { point.time == time }
+  }
+}
+
+spec fn is_built(track: Track, draft: Draft) -> Bool {
+  every tier: Tier {
+    every each in draft.on(tier) {
+      any kept in track.on(tier) {
+        has_label(kept, each.text)
+          and has_time(track, kept.start, each.start, draft.unmeasured.has(each.start))
+          and has_time(track, kept.end, each.end, draft.unmeasured.has(each.end))
+      }
+    }
+  }
+}
+
+spec fn is_at(table: [Millis], boundary: Size, time: Time) -> Bool {
+  time is :at(millis) and boundary < table.size and table[boundary] == millis
+}
+
+spec fn has_edges(table: [Millis], tier: [Interval]) -> Bool {
+  every each in tier { is_listed(table, each.start) and is_listed(table, each.end) }
+}
+
+spec fn is_listed(table: [Millis], time: Time) -> Bool { time is :at(millis) and table.has(millis) }
+
+spec fn keeps_tiers(track: Track, grid: [GridTier], selection: Selection) -> Bool {
+  every source in grid {
+    if not selection.skip.has(source.name)
+        and role_of(source, selection.speaker) is some(role)
+        and role.speaker == track.speaker {
+      keeps_tier(track, source, grid, selection)
+    }
+  }
+}
+
+proof fn nothing_is_lost(
+  grid: [GridTier],
+  selection: Selection,
+  selected: [Source],
+  draft: Draft,
+  track: Track,
+) {
+  require is_selected(grid, selection, selected) and is_gathered(grid, selected, draft)
+  require track.speaker == draft.speaker and is_built(track, draft)
+  claim keeps_tiers(track, grid, selection)
+
+  prove every time: Time {
+    draft.unmeasured.has(time) == is_marked(grid, selection, draft.speaker, time)
+  }
 }

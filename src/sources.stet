@@ -32,7 +32,24 @@ pub fn role_of(tier: GridTier, speaker: Text?) -> Role? {
   }
 }
 
+// `selected` has just the tiers that aren't skipped, and no two of them have the same role.
+pub spec fn is_selected(grid: [GridTier], selection: Selection, selected: [Source]) -> Bool {
+  (every at, tier in grid {
+    selection.skip.has(tier.name) or any source in selected { source.at == at }
+  })
+    and every source in selected {
+      source.at < grid.size
+        and not selection.skip.has(grid[source.at].name)
+        and role_of(grid[source.at], selection.speaker) == source.role
+        and every other in selected {
+          if other.role == source.role { other.at == source.at }
+        }
+    }
+}
+
 pub fn select(grid: [GridTier], selection: Selection) -> List<Source> {
+  claim if succeeds { is_selected(grid, selection, result) }
+
   var found = List<Source>(), taken = Set<Role>(), problems = List<Text>()
   for name in selection.skip {
     if grid.all(tier => tier.name != name) { problems.push("there's no tier \"{name}\" to skip") }
