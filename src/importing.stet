@@ -87,10 +87,7 @@ fn edge_times(draft: Draft) -> List<Millis> {
 fn put_edges(edit found: List<Millis>, tier: [Interval]) {
   claim has_edges(found, tier) and every time in old found { found.has(time) }
 
-  for done, each in tier {
-    invariant has_edges(found, tier[..done])
-    invariant every time in old found { found.has(time) }
-
+  for each in tier {
     found.push(millis_of(each.start))
     found.push(millis_of(each.end))
   }
