@@ -37,6 +37,8 @@ Each follows `tiers FILE`, and has its own `--help`.
 | Command | What it does |
 |-|-|
 | `new [CODE...]` | Starts a file with these speakers. |
+| `import GRID [--speaker CODE] [--skip NAME]... [--pause SECONDS]` | Starts a file from a [Praat TextGrid](#praat-textgrids), and lists each speaker's code and counts of utterances, words, sounds and translations. |
+| `export [--out GRID]` | Prints the interview as a TextGrid, or writes that to a new file. |
 | `speaker CODE` | Adds a speaker. |
 | `show [ADDRESS]` | Lists everything, or one speaker or annotation. |
 | `find SOUND` | Lists a sound's occurrences: speaker, word, start, end and address. |
@@ -54,9 +56,31 @@ Each follows `tiers FILE`, and has its own `--help`.
 
 An edit replaces FILE, unless `--out NEW_FILE` names a file that doesn't exist yet. Put `--` before a label that starts with a dash.
 
-An edit in place keeps the file's permissions. If everyone may read FILE, a copy has the permissions of any new file. Otherwise it has mode 0600 from the start, as it does when it leaves a private folder that FILE is in. That can't protect it on a disk that ignores modes, such as a FAT memory stick.
+An edit in place keeps the file's permissions. If everyone may read FILE, a copy has the permissions of any new file. Otherwise it has mode 0600 from the start, as it does when it leaves a private folder that FILE is in. A file that `import` or `export --out` makes is as private as a copy of its source would be. That can't protect a file on a disk that ignores modes, such as a FAT memory stick.
 
-It exits with 1 if an edit is refused or an address isn't found, 2 for a bad command line, and 3 if a file can't be read or written, or is damaged. It also exits with 3 if an edit was saved but its lines couldn't be printed, and the message then says so.
+It exits with 1 if an edit, an import or an export is refused or an address isn't found, 2 for a bad command line, and 3 if a file can't be read or written, is damaged or malformed, or is to be made but already exists. It also exits with 3 if an edit or an import was saved but its lines couldn't be printed, and the message then says so.
+
+## Praat TextGrids
+
+    $ tiers talk.tier import aligned.TextGrid
+    INT	1	1	1	0
+    ANN	2	3	4	0
+    $ tiers talk.tier export --out talk.TextGrid
+
+Correct that grid in Praat, save it as a text file, and import it under a new name. If you change nothing, you get exactly the same interview.
+
+An export gives each speaker five tiers, such as `ANN - utterances`, `ANN - words`, `ANN - sounds`, `ANN - translations` and `ANN - unmeasured`. An unmeasured boundary goes at its estimate, with a point marked `~` on the last of those. **After you measure such a boundary in Praat, delete its point.** An import gives a boundary only an order if one of its speaker's points is at the same millisecond, and takes every other as measured. So to move one without measuring it, move its point too.
+
+An export is refused, with the annotations' addresses, if a boundary has no estimate, two of a speaker's boundaries would get the same time, or a label is `<none>` or has control characters. So is an interview with no annotations.
+
+An import reads Praat's long and short text forms, with LF or CRLF, in UTF-8 or, after a byte order mark, UTF-16.
+
+- A tier is named `CODE - KIND`, or just `KIND` for the `--speaker`. An interval tier's KIND is utterance, word, sound, phone or translation, with or without an s, and a point tier's is unmeasured. KIND's case doesn't matter. Any other tier is refused, as is a speaker's second of one kind, unless `--skip` gives its exact name.
+- Times are first rounded to the millisecond, halves up.
+- An empty text is a pause, `<none>` is an annotation with no label, and any other text is kept exactly.
+- A point at no boundary is ignored, and one with a mark other than `~` or nothing is refused.
+- A speaker with words but no utterances gets an unlabeled one for each run of words. A gap of at least `--pause`, 0.3 seconds by default, starts the next.
+- Nothing is clipped or dropped to fit. It refuses a word or sound that isn't inside one parent, a translation without an utterance's exact span, an overlap, an annotation with no length, a time that a file can't hold and a label with control characters. It gives the tier, start and label of up to 50, and counts the rest.
 
 ## What's proved
 
@@ -77,6 +101,12 @@ It's also proved that:
 
 The proofs of edits start once the address has been looked up, and those of refusals stop before the message is worded. They compare annotations by their order, labels and times, which doesn't say whether two unmeasured edges are one boundary. Apart from what's said of `remove` and `label`, they don't say when an edit is refused, and none rules out a panic.
 
+For TextGrids:
+
+- **An import that succeeds keeps every label** of every tier that wasn't skipped, with its speaker and tier. Each edge has the grid's time, or has only an order just where its speaker has a point. The proof starts once the text has been read, its times rounded and each tier's name understood, which are only tested.
+- **An imported interview's tiers are valid,** which is checked on every call.
+- **Importing what was exported gives exactly the same interview.** This too is checked on every call: an export imports its own text before it prints or saves it.
+
 ## What's only tested
 
 Long runs of random edits are compared with two plain models, one for measured times and one for any mix of measured and unmeasured boundaries. That tests:
@@ -87,9 +117,12 @@ Long runs of random edits are compared with two plain models, one for measured t
 - That a refusal's message names just the labels at stake, at their addresses. For a split, that's the outermost one that it would cut through.
 - That each address finds its annotation, and that `show` and `find` list the right ones.
 
+Random grids are compared with a plain model of an import. That tests that it's refused just when it has to be, names just the annotations at fault, and adds nothing but the utterances for runs of words. Random interviews test that an export with nothing in its way succeeds.
+
 Examples and simulations test:
 
 - Reading the command line, including `--out` and labels that start with a dash, the estimates' values, the lines that an edit prints, and refusing a file whose checksum is wrong.
 - That the edited interview is what's written to the file, that a refusal leaves the file alone, that a crash, a power cut or a failing disk leaves the old file or the new one, and that edits made at the same time are all kept.
-- Who can read a copy, even while it's being written, for the modes and POSIX access lists of the original and its folders. Other kinds of access list, such as those of macOS and NFS 4, aren't looked at.
-- Size. On a million sounds, an edit takes under a second and up to about 400 MB.
+- A TextGrid's forms, encodings and layout, an export's refusals, and that an import or an export makes a whole file or none. SIGKILL or a power cut can leave a hidden temporary file beside it.
+- Who can read a copy, an import or an export, even while it's being written, for the modes and POSIX access lists of the original and its folders. Other kinds of access list, such as those of macOS and NFS 4, aren't looked at.
+- Size. On a million sounds, an edit takes under a second and up to about 400 MB, and an import or an export about 2 seconds and 800 MB, or twice that memory from UTF-16. An interview of 78,000 annotations goes either way in about 0.1 seconds.
