@@ -1,7 +1,7 @@
 # Notes
 
 ## Open questions about the spec
-None.
+- Should naming an unmeasured edge, such as `ANN:1.2.start`, do anything but refuse? An edge stands for the time that `show` lists, but there that's an estimate (`~1.300`) or `?`, and saving it would break rule 3. So the edit is refused with 1 and the edge named, even if it's the speaker's own, or the very edge that's being moved. Typing `~1.300` exits with 2, but here the fault depends on the file and not on the command line.
 
 ## Rules that must always hold
 1. A sound stays inside its word, a word stays inside its utterance, and a translation stays with its utterance.
@@ -14,6 +14,8 @@ None.
 8. A label is only replaced when `--was` spells it out, however its accents were typed. A split never changes a label's characters, apart from the spaces at the cut.
 9. Importing what was exported gives exactly the same interview, so no estimate comes back as a measurement.
 10. An import keeps every label of every tier that wasn't skipped, with its speaker, tier and measured times, or else writes nothing.
+11. An edit that names an edge, and succeeds, uses exactly the time that the edge had before the edit, to the millisecond.
+12. Naming another speaker's edge never changes that speaker's annotations.
 
 ## Other rules
 - Children needn't fill their parent. What they leave is a pause.
@@ -22,6 +24,7 @@ None.
 - A measured time that's shifted by `--by` still counts as measured. An annotation with no measured time can't be shifted.
 - `move --by --alone` parts only measured edges. An unmeasured one stays shared with its neighbor, since parting them would record a pause that nobody measured.
 - An estimate never decides an edit. If the time for `add` or `split --at` could be on either side of an unmeasured boundary, and it matters which, the edit is refused. A side doesn't count if it's outside the parent or the annotation that's split, or if the new annotation couldn't fit there.
+- Edges are looked up before the edit's own address, and `--start` before `--end`. If several of those are at fault, only the first is named.
 - An unmeasured boundary that an edit catches between two equal measured times can only be at that time, so it becomes one boundary with them.
 - Estimates spread unmeasured boundaries evenly between the speaker's nearest measured ones, rounding down. So an annotation may be shown with no length, if there's less than a millisecond for each.
 - A split is refused if it would cut through a labeled word or sound. It cuts an unlabeled one in two.
