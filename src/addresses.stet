@@ -71,3 +71,23 @@ pub fn address_of(track: Track, place: Place) -> Address {
   address.steps.push(Step { tier: place.tier, number: place.index - first_sibling + 1 })
   address
 }
+
+// ## Edges
+
+pub type Side = start | end
+
+// An annotation's start or end, such as ANN:3.2.end. A speaker has neither.
+pub data EdgeAddress { annotation: Address, side: Side } where not annotation.steps.is_empty()
+
+pub EdgeAddress is Shown, FromText {
+  misfit = "must be an edge such as INT:2.end or ANN:3.2.start"
+
+  fn text(self) -> Text { "{@annotation}.{@side.name}" }
+
+  fn read(text: Str) -> EdgeAddress? {
+    (address, side) = text.cut_last('.')
+    annotation = try Address.read(address)
+    if annotation.steps.is_empty() { return none }
+    EdgeAddress { annotation, side: try Side.from_name(try side) }
+  }
+}

@@ -33,3 +33,18 @@ test "each annotation's address leads back to it" {
     }
   }
 }
+
+test "an edge is an annotation's address and a side" {
+  address = each("INT:2", "ANN:3.2", "ANN:3.2.1", "ANN:3.t", "1:1", "none:1", "end:1")
+  side = each(Side.all)
+  text = "{address}.{side.name}"
+  expect EdgeAddress.read(text) is some(edge)
+    and edge.annotation == Address.read(address)
+    and edge.side == side
+    and "{edge}" == text
+}
+
+test "an edge needs both an annotation and a side" {
+  expect EdgeAddress.read(each("", "end", ".end", "A.end", "A:.end", "A:0.end", "A:t.end")) is none
+  expect EdgeAddress.read(each("A:1", "A:1.2", "A:1.t", "A:1.", "A:1.End", "A:1.end.end")) is none
+}

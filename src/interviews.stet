@@ -2,9 +2,11 @@
 import crc
 import cursor
 import unicode
-import ./addresses { Address }
+import ./addresses { Address, EdgeAddress }
 import ./edits { Edit }
 import ./layers { is_valid }
+import ./refusals { Refusal }
+import ./times { Millis }
 import ./tracks { Track }
 import ./wire
 
@@ -67,6 +69,18 @@ fn Interview.find_speaker(self, code: Str) -> Size {
 pub fn Interview.track_of(self, code: Str) -> read Track { @tracks[@find_speaker(code)] }
 
 // ## Edits
+
+// An edit saves the time that it's given as measured, so an edge that has only an order is refused.
+pub fn Interview.time_of(self, edge: EdgeAddress) -> Millis {
+  track = @track_of(edge.annotation.speaker)
+  span = track.at(edge.annotation.find_in(track) else panic("an edge's address has steps"))
+  boundary = match edge.side {
+    :start => span.start
+    :end => span.end
+  }
+
+  track.boundaries[boundary] else fail Refusal.unmeasured_edge(edge)
+}
 
 pub fn Interview.apply(edit self, address: Address, change: Edit) {
   // One track is replaced by what the edit makes of it, so the edit's claims hold of the interview.

@@ -1,4 +1,4 @@
-import ./samples { ann, file_of, wrapped }
+import ./samples { ann, file_of, span, wrapped }
 
 fn sample_file() -> List<u8> {
   Interview { tracks: [ann(), Track { speaker: "BO" }] }.encode()
@@ -47,4 +47,30 @@ test "a speaker's code is one word, and is used once" {
   interview.add_speaker("Åsa_2")
   expect interview.add_speaker("Åsa_2") fails SpeakerError.taken(_)
   expect interview.add_speaker(each("", "A B", "A:1", "A\n")) fails SpeakerError.bad_code(_)
+}
+
+fn time_named(text: Str) -> Millis {
+  bo = Track { speaker: "BO", boundaries: [none, 7], tiers: [[span(0, 1, "")], [], [], []] }
+  Interview { tracks: [ann(), bo] }.time_of(EdgeAddress.read(text) else panic("it's well formed"))
+}
+
+test "an edge on any tier, and of any speaker, has its measured time" {
+  expect time_named("ANN:2.start") == 3000 and time_named("ANN:2.end") == 4000
+  expect time_named("ANN:2.2.start") == 3500 and time_named("ANN:2.2.end") == 3900
+  expect time_named("ANN:1.2.2.start") == 1600
+  expect time_named("ANN:1.t.end") == 2000
+  expect time_named("BO:1.end") == 7
+}
+
+test "an unmeasured edge has no time, whether or not it has an estimate" {
+  expect time_named(
+    each("ANN:1.1.end", "ANN:1.2.3.start", "BO:1.start")
+  ) fails Refusal.unmeasured_edge(_)
+}
+
+test "an edge's speaker and annotation have to exist" {
+  expect time_named("CY:1.end") fails SpeakerError.unknown("CY")
+  expect time_named(each("BO:2.start", "ANN:2.t.end", "ANN:1.3.end")) fails addresses.NotFound {
+    ..,
+  }
 }

@@ -1,5 +1,5 @@
 // The reasons for refusing an edit, an import or an export, and how they're worded.
-import ./addresses { Address, address_of }
+import ./addresses { Address, EdgeAddress, address_of }
 import ./times { Millis, seconds }
 import ./tracks { Place, Tier, Track }
 
@@ -36,6 +36,7 @@ pub type Refusal =
   | no_such_part(Int, Named)
   | is_last(Named)
   | nothing_measured(Named)
+  | unmeasured_edge(EdgeAddress)
   | out_of_range
   | no_room(Named)
   | would_overlap(Named, Named)
@@ -71,6 +72,7 @@ pub Refusal is Shown {
         "nothing follows {target} in the same parent, so there's nothing to join it to"
       :nothing_measured(target) =>
         "{target} has no measured time to move, and an estimate isn't one"
+      :unmeasured_edge(edge) => "{edge} has no measured time, and an estimate isn't one"
       :out_of_range => "it would put a time before 0 or after {seconds(u32.max_value())}"
       :no_room(squeezed) => "it would leave no room for {squeezed}"
       :would_overlap(first, second) => "{first} would overlap {second}"
