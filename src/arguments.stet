@@ -1,37 +1,54 @@
 // The times and labels that a command line can give.
 import system
+import ./addresses { EdgeAddress }
+import ./interviews { Interview }
 import ./labels
 import ./times { Millis, seconds }
 
 pub type Seconds = Decimal(3)
 pub type Pause = Seconds where it.units > 0, "must be above 0"
 
-const time_rule: Text = "a measured time in seconds, such as 1.25, from 0 to 4294967.295 and with "
-  + "at most three decimals (~ marks an estimate, which isn't one)"
+const time_rule: Text = "an edge, such as INT:2.end or ANN:3.2.start, or a measured time in "
+  + "seconds, such as 1.25, from 0 to 4294967.295 and with at most three decimals (~ marks an "
+  + "estimate, which isn't one)"
 
-// A time that the user has measured. An estimate is shown with a ~, so it isn't read as one.
-pub data Measured { millis: Millis }
+// A time that the user has measured, or the edge that has it. An estimate is shown with a ~, so it
+// isn't read as one.
+pub type Measured = typed(Millis) | edge(EdgeAddress)
 
 pub Measured is Shown, FromText {
   misfit = "must be {time_rule}"
 
-  fn text(self) -> Text { seconds(@millis) }
+  fn text(self) -> Text {
+    match self {
+      :typed(time) => seconds(time)
+      :edge(edge) => "{edge}"
+    }
+  }
 
   fn read(text: Str) -> Measured? {
-    Measured { millis: try u32.of((try Seconds.read(text)).units) }
+    if EdgeAddress.read(text) is some(edge) { return :edge(edge) }
+    :typed(try u32.of((try Seconds.read(text)).units))
+  }
+}
+
+pub fn Measured.millis_in(self, interview: Interview) -> Millis {
+  match self {
+    :typed(time) => time
+    :edge(edge) => interview.time_of(edge)
   }
 }
 
 // A measured time, or the word "none" for a boundary that's to have only an order.
-pub data MeasuredOrNone { millis: Millis? }
+pub data MeasuredOrNone { time: Measured? }
 
 pub MeasuredOrNone is Shown, FromText {
   misfit = "must be the word none, or {time_rule}"
 
-  fn text(self) -> Text { seconds(@millis else return "none") }
+  fn text(self) -> Text { "{@time else return "none"}" }
 
   fn read(text: Str) -> MeasuredOrNone? {
-    MeasuredOrNone { millis: if text == "none" { none } else { (try Measured.read(text)).millis } }
+    MeasuredOrNone { time: if text == "none" { none } else { try Measured.read(text) } }
   }
 }
 

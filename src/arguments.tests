@@ -1,7 +1,7 @@
 test "a time is read exactly" {
-  expect Measured.read("1.25") == Measured { millis: 1250 }
-  expect Measured.read("0") == Measured { millis: 0 }
-  expect Measured.read("4294967.295") == Measured { millis: 4_294_967_295 }
+  expect Measured.read("1.25") == Measured.typed(1250)
+  expect Measured.read("0") == Measured.typed(0)
+  expect Measured.read("4294967.295") == Measured.typed(4_294_967_295)
 }
 
 test "an estimate, or a time that would have to be rounded or wrapped, isn't read" {

@@ -25,7 +25,7 @@ claim never uses files except [files.read, io.update, io.save_new, io.save_new_p
 //
 // ANN:3 is the address of speaker ANN's third utterance, ANN:3.2 of its second word, ANN:3.2.1 of
 // that word's first sound, and ANN:3.t of its translation. Times are in seconds, and ~ marks an
-// estimate.
+// estimate. In add, move and split, a TIME can also be an annotation's edge, such as ANN:3.2.end.
 data Options { file: cli.File, command: Command }
 
 Options is cli.Cli { file as "FILE", command as "COMMAND" }
@@ -75,13 +75,17 @@ data Saving {
 Saving is cli.Cli { out as "--out NEW_FILE" }
 
 data Adding {
-  start: Measured,
-  end: Measured,
-  out: cli.File?,  // write this new file, and leave FILE as it is
+  start: Measured,  // seconds, or an edge such as INT:2.end
+  end: Measured,    // seconds, or an edge such as INT:3.start
+  out: cli.File?,   // write this new file, and leave FILE as it is
 }
 
 Adding is cli.Cli {
   start as "--start TIME", end as "--end TIME", out as "--out NEW_FILE"
+}
+
+fn Adding.change(self, label: Str, interview: Interview) -> Edit {
+  :add(@start.millis_in(interview), @end.millis_in(interview), label)
 }
 
 data Labeling {
@@ -92,24 +96,28 @@ data Labeling {
 Labeling is cli.Cli { was as "--was OLD_TEXT", out as "--out NEW_FILE" }
 
 data Splitting {
-  at: Measured?,  // split at this time. With neither --at nor --before, the split has only an order
-  before: Int?,  // split where the annotation's Nth word or sound starts
+  // split at this time, or at an edge such as INT:2.start.
+  // With neither --at nor --before, the split has only an order
+  at: Measured?,
+  before: Int?,     // split where the annotation's Nth word or sound starts
   tail: Text = "",  // the end of the label, which goes to the second half
-  out: cli.File?,  // write this new file, and leave FILE as it is
+  out: cli.File?,   // write this new file, and leave FILE as it is
 } where at is none or before is none, "give --at or --before, but not both"
 
 Splitting is cli.Cli {
   at as "--at TIME", before as "--before N", out as "--out NEW_FILE"
 }
 
-fn Splitting.cut(self) -> Cut {
-  if @at is some(time) { return :at(time.millis) }
+fn Splitting.cut(self, interview: Interview) -> Cut {
+  if @at is some(time) { return :at(time.millis_in(interview)) }
   if @before is some(number) { :before_part(number) } else { :unmeasured }
 }
 
 data Moving {
-  start: MeasuredOrNone?,  // the new start, or "none" to keep only its order
-  end: MeasuredOrNone?,  // the new end, or "none" to keep only its order
+  // seconds, an edge such as INT:2.end, or "none" to keep only its order
+  start: MeasuredOrNone?,
+  // seconds, an edge such as INT:3.start, or "none" to keep only its order
+  end: MeasuredOrNone?,
   by: Seconds?,  // move the annotation and all that's in it this much later, or earlier if negative
   alone: Bool,  // leave a neighbor or a parent that shares a boundary where it is
   out: cli.File?,  // write this new file, and leave FILE as it is
@@ -124,14 +132,14 @@ Moving is cli.Cli {
   out as "--out NEW_FILE"
 }
 
-fn Moving.change(self) -> Edit {
+fn Moving.change(self, interview: Interview) -> Edit {
   if @by is some(offset) { return :shift(offset.units, @alone) }
-  :move_edges(edge(@start), edge(@end), @alone)
+  :move_edges(edge(@start, interview), edge(@end, interview), @alone)
 }
 
-fn edge(given: MeasuredOrNone?) -> Edge {
+fn edge(given: MeasuredOrNone?, interview: Interview) -> Edge {
   wanted = given else return :stays
-  if wanted.millis is some(time) { :goes_to(time) } else { :loses_its_time }
+  if wanted.time is some(time) { :goes_to(time.millis_in(interview)) } else { :loses_its_time }
 }
 
 fn show(interview: Interview, address: Address?) -> Text {
@@ -141,8 +149,16 @@ fn show(interview: Interview, address: Address?) -> Text {
 }
 
 // Makes an edit and saves it. Returns the lines of the annotations that it changed.
-fn revise(path: Path, out: cli.File?, address: Address, change: Edit) -> Text {
+//
+// `plan` looks up edges in the very interview that's edited, so no other run can move one first.
+fn revise<E>(
+  path: Path,
+  out: cli.File?,
+  address: Address,
+  plan: pure fn(Interview) -> Edit fails E,
+) -> Text {
   storage.revise(path, out?.path(), (edit interview) => {
+    change = plan(interview)
     before = copy interview.track_of(address.speaker)
     interview.apply(address, change)
     listing.changes(before, interview.track_of(address.speaker))
@@ -181,16 +197,17 @@ fn run(path: Path, command: Command) -> Text {
     }
     :show(address) => show(storage.load(path), address)
     :add(parent, label, given) => {
-      revise(path, given.out, parent, :add(given.start.millis, given.end.millis, label))
+      revise(path, given.out, parent, interview => given.change(label, interview))
     }
     :divide(parent, parts, given) =>
-      revise(path, given.out, parent, :divide(parts.map(each => each)))
-    :translate(utterance, text, given) => revise(path, given.out, utterance, :translate(text))
-    :label(address, text, given) => revise(path, given.out, address, :relabel(text, given.was))
-    :remove(address, given) => revise(path, given.out, address, :remove)
-    :split(address, given) => revise(path, given.out, address, :split(given.cut(), given.tail))
-    :join(address, given) => revise(path, given.out, address, :join)
-    :move(address, given) => revise(path, given.out, address, given.change())
+      revise(path, given.out, parent, _ => :divide(parts.map(each => each)))
+    :translate(utterance, text, given) => revise(path, given.out, utterance, _ => :translate(text))
+    :label(address, text, given) => revise(path, given.out, address, _ => :relabel(text, given.was))
+    :remove(address, given) => revise(path, given.out, address, _ => :remove)
+    :split(address, given) =>
+      revise(path, given.out, address, interview => :split(given.cut(interview), given.tail))
+    :join(address, given) => revise(path, given.out, address, _ => :join)
+    :move(address, given) => revise(path, given.out, address, interview => given.change(interview))
     :find(sound) =>
       storage.load(path).tracks.map(track => listing.occurrences(track, sound)).join("")
     :import(grid, given) => import_grid(path, grid.path(), given)
