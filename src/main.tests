@@ -1,6 +1,7 @@
 // These tests run the real main on a simulated machine.
 import file_details
 import io
+import random { Rng }
 import sim
 import system
 import server/scenarios {
@@ -365,6 +366,67 @@ test "--by and --pause take no edge" with scenarios {
   })
 }
 
+// A time as one command line names it, and as another has it retyped from `show`.
+data Spelling { named: Text, typed: Text }
+
+fn any_time(edit rng: Rng, lines: [Text]) -> Spelling {
+  columns = lines[rng.below(lines.size)].split('\t').list()
+  (side, typed) = if rng.below(2) == 0 { ("start", columns[2]) } else { ("end", columns[3]) }
+  Spelling { named: if rng.below(4) == 0 { typed } else { "{columns[0]}.{side}" }, typed }
+}
+
+// Each has START, END or both, in place of its times.
+const timed_commands: List<Text> = [
+  "move TARGET --start START",
+  "move TARGET --end END --alone",
+  "move TARGET --start START --end END",
+  "move TARGET --start START --end END --alone",
+  "move TARGET --start none --end END",
+  "split TARGET --at START",
+  "add TARGET '' --start START --end END",
+  "add SPEAKER '' --start START --end END",
+]
+
+test "naming an edge does what retyping its time from show does, unless that's no measurement" (
+  seed: u64,
+) with scenarios {
+  var rng = random.new(seed)
+  with_talk(() => {
+    expect run_command("talk add BO '' --start 0.501 --end 3.707").exit_code == 0
+    expect run_command("talk add BO:1 '' --start 1.203 --end 3.199").exit_code == 0
+    for _ in 0..8 {
+      before = read_file_bytes("talk") else panic("it exists")
+      lines = run_command("talk show").stdout
+        .lines()
+        .filter(line => line.contains(":"))
+        .map(line => Text(line))
+      target = lines[rng.below(lines.size)].cut('\t').0
+      speaker = target.cut(':').0
+      command = timed_commands[rng.below(timed_commands.size)]
+        .replace("TARGET", target)
+        .replace("SPEAKER", speaker)
+      start = any_time(edit rng, lines)
+      end = any_time(edit rng, lines)
+      named = command.replace("START", "'{start.named}'").replace("END", "'{end.named}'")
+      typed = command.replace("START", "'{start.typed}'").replace("END", "'{end.typed}'")
+
+      other = if speaker == "ANN" { "BO" } else { "ANN" }
+      others_lines = run_command("talk show {other}")
+      write_file("retyped", before)
+      outcome = run_command("talk {named}")
+      if typed.contains("~") or typed.contains("?") {
+        expect outcome.exit_code == if named.contains("~") or named.contains("?") { 2 } else { 1 }
+        expect read_file_bytes("talk") == before
+      } else {
+        expect outcome == run_command("retyped {typed}")
+        expect read_file_bytes("talk") == read_file_bytes("retyped")
+      }
+
+      expect run_command("talk show {other}") == others_lines
+    }
+  })
+}
+
 // ## Where an edit is saved
 
 fn file_names() -> List<Text> { main_host().edit_disk(disk => disk.files.keys().sorted()) }
@@ -381,6 +443,9 @@ const edit_commands: List<Text> = [
   "join ANN:1",
   "move ANN:1 --end 2.5",
   "move ANN:1 --by 0.5",
+  "add BO um --start ANN:1.end --end ANN:2.start",
+  "split ANN:2 --at ANN:2.2.start",
+  "move ANN:1 --end ANN:2.start",
 ]
 
 test "with --out, each edit leaves the original and saves the same result" with scenarios {
@@ -722,6 +787,14 @@ test "two commands at once act as if one ran after the other" (
   second: Concurrent,
 ) with scenarios {
   with_talk(() => check_concurrent(first.arguments, second.arguments))
+}
+
+// If either used an edge from before the other's edit, they would trade times and not meet.
+test "two commands at once that name each other's edges take turns" with scenarios {
+  with_talk(() => {
+    prints("talk add BO oh --start 2.5 --end 3", ["BO:1|utterance|2.500|3.000|oh"])
+    check_concurrent("talk move ANN:1 --end BO:1.start", "talk move BO:1 --start ANN:1.end")
+  })
 }
 
 test "whatever fails, the file is the old one or the new one" with scenarios {

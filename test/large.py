@@ -94,6 +94,18 @@ tiers("remove", "ANN:2")
 with open("large.tier", "rb") as file:
     assert file.read() == original
 
+# Edges are found as far into the interview as they can be.
+added = tiers("add", "ANN", "", "--start", "ANN:24999.t.end", "--end", "ANN:25000.1.1.start")
+assert added == "ANN:25000\tutterance\t124994.000\t124995.000\t\n"
+tiers("move", "ANN:25000", "--start", "124994.5", "--alone")
+tiers("move", "ANN:25000", "--start", "ANN:24999.10.4.end", "--end", "ANN:25001.start")
+tiers("remove", "ANN:25000")
+tiers("split", "ANN:25000", "--at", "ANN:25000.10.start")
+tiers("join", "ANN:25000")
+assert "ANN:25000.10.2.end" in tiers("split", "ANN:25000.10", "--at", "ANN:25000.10.2.end", code=1)
+with open("large.tier", "rb") as file:
+    assert file.read() == original
+
 os.chmod("large.tier", 0o600)
 tiers("join", "ANN:1", "--out", "copy.tier")
 assert os.stat("copy.tier").st_mode & 0o777 == 0o600
