@@ -39,6 +39,13 @@ pub fn Measured.millis_in(self, interview: Interview) -> Millis {
   }
 }
 
+pub spec fn Measured.stands_for(self, time: Millis, interview: Interview) -> Bool {
+  match self {
+    :typed(given) => time == given
+    :edge(edge) => interview.has_edge_at(edge, time)
+  }
+}
+
 // A measured time, or the word "none" for a boundary that's to have only an order.
 pub data MeasuredOrNone { time: Measured? }
 

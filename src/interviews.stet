@@ -6,6 +6,7 @@ import ./addresses { Address, EdgeAddress }
 import ./edits { Edit }
 import ./layers { is_valid }
 import ./refusals { Refusal }
+import ./rows { time_at }
 import ./times { Millis }
 import ./tracks { Track }
 import ./wire
@@ -72,6 +73,16 @@ pub fn Interview.track_of(self, code: Str) -> read Track { @tracks[@find_speaker
 
 // An edit saves the time that it's given as measured, so an edge that has only an order is refused.
 pub fn Interview.time_of(self, edge: EdgeAddress) -> Millis {
+  // It's just the time that the edge has, and a measured edge is never refused.
+  claim every time: Millis { (succeeds and result == time) == @has_edge_at(edge, time) }
+
+  // No estimate comes out, but only a time that the named speaker has measured.
+  claim if succeeds {
+    any track in @tracks {
+      track.speaker == edge.annotation.speaker and track.boundaries.has(result)
+    }
+  }
+
   track = @track_of(edge.annotation.speaker)
   span = track.at(edge.annotation.find_in(track) else panic("an edge's address has steps"))
   boundary = match edge.side {
@@ -80,6 +91,15 @@ pub fn Interview.time_of(self, edge: EdgeAddress) -> Millis {
   }
 
   track.boundaries[boundary] else fail Refusal.unmeasured_edge(edge)
+}
+
+pub spec fn Interview.has_edge_at(self, edge: EdgeAddress, time: Millis) -> Bool {
+  any track in @tracks {
+    track.speaker == edge.annotation.speaker
+      and (edge.annotation.find_in(track) catch _ { none }) is some(place)
+      and track.on(place.tier).get(place.index) is some(span)
+      and time_at(track.boundaries, if edge.side == :start { span.start } else { span.end }) == time
+  }
 }
 
 pub fn Interview.apply(edit self, address: Address, change: Edit) {

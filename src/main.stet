@@ -85,6 +85,12 @@ Adding is cli.Cli {
 }
 
 fn Adding.change(self, label: Str, interview: Interview) -> Edit {
+  claim if succeeds {
+    result is :add(start, end, _)
+      and @start.stands_for(start, interview)
+      and @end.stands_for(end, interview)
+  }
+
   :add(@start.millis_in(interview), @end.millis_in(interview), label)
 }
 
@@ -109,6 +115,10 @@ Splitting is cli.Cli {
 }
 
 fn Splitting.cut(self, interview: Interview) -> Cut {
+  claim if succeeds and @at is some(given) {
+    result is :at(time) and given.stands_for(time, interview)
+  }
+
   if @at is some(time) { return :at(time.millis_in(interview)) }
   if @before is some(number) { :before_part(number) } else { :unmeasured }
 }
@@ -133,6 +143,12 @@ Moving is cli.Cli {
 }
 
 fn Moving.change(self, interview: Interview) -> Edit {
+  claim if succeeds and @by is none {
+    result is :move_edges(start, end, _)
+      and is_as_given(start, @start, interview)
+      and is_as_given(end, @end, interview)
+  }
+
   if @by is some(offset) { return :shift(offset.units, @alone) }
   :move_edges(edge(@start, interview), edge(@end, interview), @alone)
 }
@@ -140,6 +156,14 @@ fn Moving.change(self, interview: Interview) -> Edit {
 fn edge(given: MeasuredOrNone?, interview: Interview) -> Edge {
   wanted = given else return :stays
   if wanted.time is some(time) { :goes_to(time.millis_in(interview)) } else { :loses_its_time }
+}
+
+spec fn is_as_given(moved: Edge, given: MeasuredOrNone?, interview: Interview) -> Bool {
+  match moved {
+    :stays => given is none
+    :goes_to(time) => given?.time is some(wanted) and wanted.stands_for(time, interview)
+    :loses_its_time => given is some(wanted) and wanted.time is none
+  }
 }
 
 fn show(interview: Interview, address: Address?) -> Text {
