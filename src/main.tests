@@ -369,6 +369,10 @@ test "--by and --pause take no edge" with scenarios {
 // A time as one command line names it, and as another has it retyped from `show`.
 data Spelling { named: Text, typed: Text }
 
+fn annotation_lines() -> List<Text> {
+  run_command("talk show").stdout.lines().filter(line => line.contains(":")).map(line => Text(line))
+}
+
 fn any_time(edit rng: Rng, lines: [Text]) -> Spelling {
   columns = lines[rng.below(lines.size)].split('\t').list()
   (side, typed) = if rng.below(2) == 0 { ("start", columns[2]) } else { ("end", columns[3]) }
@@ -384,7 +388,7 @@ const timed_commands: List<Text> = [
   "move TARGET --start none --end END",
   "split TARGET --at START",
   "add TARGET '' --start START --end END",
-  "add SPEAKER '' --start START --end END",
+  "add CY '' --start START --end END",
 ]
 
 test "naming an edge does what retyping its time from show does, unless that's no measurement" (
@@ -392,26 +396,19 @@ test "naming an edge does what retyping its time from show does, unless that's n
 ) with scenarios {
   var rng = random.new(seed)
   with_talk(() => {
+    prints("talk speaker CY", ["CY|speaker"])
     expect run_command("talk add BO '' --start 0.501 --end 3.707").exit_code == 0
     expect run_command("talk add BO:1 '' --start 1.203 --end 3.199").exit_code == 0
     for _ in 0..8 {
       before = read_file_bytes("talk") else panic("it exists")
-      lines = run_command("talk show").stdout
-        .lines()
-        .filter(line => line.contains(":"))
-        .map(line => Text(line))
+      lines = annotation_lines()
       target = lines[rng.below(lines.size)].cut('\t').0
-      speaker = target.cut(':').0
-      command = timed_commands[rng.below(timed_commands.size)]
-        .replace("TARGET", target)
-        .replace("SPEAKER", speaker)
+      command = timed_commands[rng.below(timed_commands.size)].replace("TARGET", target)
       start = any_time(edit rng, lines)
       end = any_time(edit rng, lines)
       named = command.replace("START", "'{start.named}'").replace("END", "'{end.named}'")
       typed = command.replace("START", "'{start.typed}'").replace("END", "'{end.typed}'")
 
-      other = if speaker == "ANN" { "BO" } else { "ANN" }
-      others_lines = run_command("talk show {other}")
       write_file("retyped", before)
       outcome = run_command("talk {named}")
       if typed.contains("~") or typed.contains("?") {
@@ -422,7 +419,9 @@ test "naming an edge does what retyping its time from show does, unless that's n
         expect read_file_bytes("talk") == read_file_bytes("retyped")
       }
 
-      expect run_command("talk show {other}") == others_lines
+      edited = if command.contains("CY") { "CY" } else { target.cut(':').0 }
+      expect annotation_lines().filter(line => not line.starts_with(edited))
+        == lines.filter(line => not line.starts_with(edited))
     }
   })
 }
