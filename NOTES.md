@@ -25,6 +25,7 @@
 - `move --by --alone` parts only measured edges. An unmeasured one stays shared with its neighbor, since parting them would record a pause that nobody measured.
 - An estimate never decides an edit. If the time for `add` or `split --at` could be on either side of an unmeasured boundary, and it matters which, the edit is refused. A side doesn't count if it's outside the parent or the annotation that's split, or if the new annotation couldn't fit there.
 - Edges are looked up before the edit's own address, and `--start` before `--end`. If several of those are at fault, only the first is named.
+- If a speaker's code starts with a dash, their edge is joined to its option, as in `--start=-A:1.end`.
 - An unmeasured boundary that an edit catches between two equal measured times can only be at that time, so it becomes one boundary with them.
 - Estimates spread unmeasured boundaries evenly between the speaker's nearest measured ones, rounding down. So an annotation may be shown with no length, if there's less than a millisecond for each.
 - A split is refused if it would cut through a labeled word or sound. It cuts an unlabeled one in two.

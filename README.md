@@ -52,6 +52,12 @@ Each follows `tiers FILE`, and has its own `--help`.
 | `move ADDRESS [--start T] [--end T] [--alone]` | Moves or measures a boundary, or with `none` for T, leaves it only its order. Whatever shares the boundary follows. With `--alone`, a neighbor or a parent stays where it is. |
 | `move ADDRESS --by SECONDS [--alone]` | Shifts every measured time in an annotation. |
 
+T is a time in seconds, or an *edge*: an annotation's address followed by `.start` or `.end`, such as `INT:2.end`, `ANN:3.2.1.start` or `ANN:3.t.end`. This starts an answer just as the question ends:
+
+    $ tiers talk.tier move ANN:3 --start INT:2.end
+
+An edge may be any speaker's, or the edited annotation's own. It stands for the time that `show` lists for it before the edit, and the edit goes as if you'd typed that. It makes no link, so if the question's end moves later, the answer stays. An edge that's shown with `~` or `?` is refused, since an estimate is never saved as a measurement: measure it first with `move`. `--by` and `--pause` take only numbers.
+
 `--was` and `--tail` match as `find` does: it doesn't matter whether an accent is a separate character, but case does, and so does a missing or different accent. A split's halves keep the characters that were saved, and a new label is saved just as it's typed.
 
 An edit replaces FILE, unless `--out NEW_FILE` names a file that doesn't exist yet. Put `--` before a label that starts with a dash.
@@ -90,8 +96,9 @@ For every edit that succeeds, on any file that was accepted:
 - **Each label stays with its annotation.** A new label goes on the annotation that it was given for. A split's halves have the label's two parts, in the characters that were saved and apart from spaces between them, and the second is what `--tail` spells, which is checked on every call. A join has both labels in order. The only label that's ever lost is the one that `--was` spells out, however its accents were typed.
 - **Each measured time stays with its annotation,** unless the edit changes that edge. A move gives the edges that it names just the times asked for, and `--by` shifts just the measured times from the annotation's start to its end. Whatever shares those boundaries follows, or with `--alone`, only the annotation's own dependents do.
 - **No estimate is saved as a measurement.** The only new times are those that the edit gives or shifts. An unmeasured edge that the edit doesn't move stays unmeasured, unless it's caught between a new time and an equal one that was already measured.
+- **A named edge gives exactly its measured time,** and never an estimate. That's the time that `add`, `split` or `move` is given, for the option that named it.
 - **Nothing else comes or goes.** Each tier keeps its annotations in order, apart from those that the edit adds, removes, splits or joins. A split may also cut one unlabeled word and one unlabeled sound. A move changes no annotation's parent.
-- **The edit is made to the speaker that was named,** and other speakers' tiers don't change.
+- **The edit is made to the speaker that was named,** and other speakers' tiers don't change, even if it names their edges.
 
 It's also proved that:
 
@@ -99,7 +106,7 @@ It's also proved that:
 - The bytes of every interview are accepted again, and read back exactly the same. No two speakers in an interview have the same code.
 - The times that are worked out for a listing count as measured just where the file has them measured.
 
-The proofs of edits start once the address has been looked up, and those of refusals stop before the message is worded. They compare annotations by their order, labels and times, which doesn't say whether two unmeasured edges are one boundary. Apart from what's said of `remove` and `label`, they don't say when an edit is refused, and none rules out a panic.
+The proofs of edits start once the addresses, including those in edges, have been looked up, and those of refusals stop before the message is worded. They compare annotations by their order, labels and times, which doesn't say whether two unmeasured edges are one boundary. Apart from what's said of `remove` and `label`, they don't say when an edit is refused, and none rules out a panic.
 
 For TextGrids:
 
@@ -116,6 +123,8 @@ Long runs of random edits are compared with two plain models, one for measured t
 - Which unmeasured edges share a boundary afterward, and that children stay with the right parent through edits other than a move, such as a split at an unmeasured word.
 - That a refusal's message names just the labels at stake, at their addresses. For a split, that's the outermost one that it would cut through.
 - That each address finds its annotation, and that `show` and `find` list the right ones.
+
+Random commands that name edges are compared with the same commands with the times retyped from `show`. That tests that edges are read, and looked up before the edit, and that the file, the lines and the refusals are the same.
 
 Random grids are compared with a plain model of an import. That tests that it's refused just when it has to be, names just the annotations at fault, and adds nothing but the utterances for runs of words. Random interviews test that an export with nothing in its way succeeds.
 
