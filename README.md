@@ -93,10 +93,10 @@ An import reads Praat's long and short text forms, with LF or CRLF, in UTF-8 or,
 For every edit that succeeds, on any file that was accepted:
 
 - **The tiers stay valid.** Each word is inside an utterance, each sound is inside a word, and each translation has the span of an utterance. Annotations on a tier don't overlap or have zero length, measured times agree with their order, and each boundary belongs to an annotation. A file that breaks one of those rules is never accepted.
-- **Each label stays with its annotation.** A new label goes on the annotation that it was given for. A split's halves have the label's two parts, in the characters that were saved and apart from spaces between them, and the second is what `--tail` spells, which is checked on every call. A join has both labels in order. The only label that's ever lost is the one that `--was` spells out, however its accents were typed.
+- **Each label stays with its annotation.** A new label goes on the annotation that it was given for. A split divides the label between its halves, and drops only spaces at the cut. That the second half gets what `--tail` spells is checked on every call. A join has both labels in order. The only label that's ever lost is the one that `--was` spells out, however its accents were typed.
 - **Each measured time stays with its annotation,** unless the edit changes that edge. A move gives the edges that it names just the times asked for, and `--by` shifts just the measured times from the annotation's start to its end. Whatever shares those boundaries follows, or with `--alone`, only the annotation's own dependents do.
 - **No estimate is saved as a measurement.** The only new times are those that the edit gives or shifts. An unmeasured edge that the edit doesn't move stays unmeasured, unless it's caught between a new time and an equal one that was already measured.
-- **A named edge gives exactly its measured time,** and never an estimate. That's the time that `add`, `split` or `move` is given, for the option that named it.
+- **A named edge gives exactly its measured time** to the `--start`, `--end` or `--at` that names it, and never an estimate.
 - **Nothing else comes or goes.** Each tier keeps its annotations in order, apart from those that the edit adds, removes, splits or joins. A split may also cut one unlabeled word and one unlabeled sound. A move changes no annotation's parent.
 - **The edit is made to the speaker that was named,** and other speakers' tiers don't change, even if it names their edges.
 
@@ -104,13 +104,17 @@ It's also proved that:
 
 - `remove` is refused just when a label would be lost, and its refusal lists each such label, though the message stops at 50. `label` is refused, with the old label, whenever it would replace one that `--was` doesn't spell out, and never when `--was` does.
 - The bytes of every interview are accepted again, and read back exactly the same. No two speakers in an interview have the same code.
-- The times that are worked out for a listing count as measured just where the file has them measured.
+- Working out estimates never changes a measured time, and never counts an estimate as measured. Printing the `~` is only tested.
 
-The proofs of edits start once the addresses, including those in edges, have been looked up, and those of refusals stop before the message is worded. They compare annotations by their order, labels and times, which doesn't say whether two unmeasured edges are one boundary. Apart from what's said of `remove` and `label`, they don't say when an edit is refused, and none rules out a panic.
+These proofs leave some things to the tests:
+
+- Reading the command line, finding the annotation that an address or an edge names, saving the file and wording a refusal.
+- Whether two unmeasured edges are one boundary. So where edges are unmeasured, only a move is proved to keep each word and sound in the *same* parent.
+- When an edit is refused, apart from `remove` and `label`, and that the program doesn't crash.
 
 For TextGrids:
 
-- **An import that succeeds keeps every label** of every tier that wasn't skipped, with its speaker and tier. Each edge has the grid's time, or has only an order just where its speaker has a point. The proof starts once the text has been read, its times rounded and each tier's name understood, which are only tested.
+- **An import that succeeds keeps every label** of every tier that wasn't skipped, with its speaker and tier. Each edge has the grid's time, unless its speaker has a point there, and then it has only an order. For annotations with unmeasured edges, it's only tested that they keep their order and their parents, and that a repeated label is kept each time. Reading the grid's text, rounding its times and understanding its tiers' names are only tested too.
 - **An imported interview's tiers are valid,** which is checked on every call.
 - **Importing what was exported gives exactly the same interview.** This too is checked on every call: an export imports its own text before it prints or saves it.
 
