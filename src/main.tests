@@ -8,8 +8,10 @@ import server/scenarios {
   CommandResult, check_all_or_nothing, check_concurrent, main_host, read_file_bytes, run_command,
   write_file,
 }
-import ./grid_samples
+import ./grid_samples { intervals, points }
+import ./grids { GridTier }
 import ./samples { ann }
+import ./times
 import ./tracks
 
 // Runs a test's commands on a machine where the file `talk` has the sample track, and a speaker BO
@@ -766,6 +768,84 @@ test "nobody else can read a private import or export while it's being written" 
     expect outcome.exit_code == 0
     if modes is some(seen) { expect seen.all(mode => mode == 0o600) }
     if operation == 40 { expect modes is none }  // So no operation was left out.
+  })
+}
+
+// ## Points that mark estimates
+
+// "the cat sat" as it's exported, with its interval tiers renamed for `code`, and then INT.
+fn write_estimates(code: Str, marked: [Int]) {
+  words = [(1000, 1600, "the"), (1600, 2200, "cat"), (2200, 2800, "sat")]
+  grid: List<GridTier> = [
+    intervals("{code} - utterances", [(1000, 2800, "the cat sat")]),
+    intervals("{code} - words", words),
+    points("ANN - unmeasured", marked.map(time => (time, "~"))),
+    intervals("INT - utterances", [(200, 900, "so tell me")]),
+    points("INT - unmeasured", [(200, "~")]),
+  ]
+
+  write_file("grid", grid_text.encode(grid, 2800))
+}
+
+const stranded: Text = "it has points, but none of ANN's interval tiers is imported, so check its "
+  + "code (to leave out a speaker, skip all of their tiers)"
+
+test "points that were overlooked when their speaker was renamed are refused" with scenarios {
+  with_talk(() => {
+    write_estimates("ANNA", [1600, 2200])
+    stops("fresh import grid", 1, "refused: tier \"ANN - unmeasured\": {stranded}")
+    expect file_names() == ["grid", "talk"]
+
+    write_estimates("ANNA", [])
+    prints("fresh import grid", ["ANNA|1|3|0|0", "ANN|0|0|0|0", "INT|1|0|0|0"])
+  })
+}
+
+test "points are skipped only along with their speaker's interval tiers" with scenarios {
+  (marks, others) = ("--skip 'ANN - unmeasured'", "--skip 'ANN - words' --skip 'ANN - utterances'")
+  with_talk(() => {
+    write_estimates("ANN", [1600, 2200])
+    stops(
+      "fresh import grid {marks} {each("", "--skip 'ANN - words'")}",
+      1,
+      `refused: tier "ANN - unmeasured": skipping its points would save ANN's estimates as `
+        + "measured, so import it, or skip all of ANN's tiers",
+    )
+    stops("fresh import grid {others}", 1, "refused: tier \"ANN - unmeasured\": {stranded}")
+    expect file_names() == ["grid", "talk"]
+    prints("fresh import grid {marks} {others}", ["INT|1|0|0|0"])
+
+    write_estimates("ANN", [])
+    prints("second import grid {marks}", ["ANN|1|3|0|0", "INT|1|0|0|0"])
+  })
+}
+
+fn ignored_line(tier: Str, millis: Int) -> Text {
+  "tiers: warning: tier \"{tier}\" at {times.seconds(millis)}: "
+    + "the point is at no boundary, so it was ignored\n"
+}
+
+test "a point that's off its boundary is reported, and the boundary is measured" with scenarios {
+  with_talk(() => {
+    write_estimates("ANN", [1602, 2200])
+    expect run_command("fresh import grid") == CommandResult {
+      stdout: "ANN\t1\t3\t0\t0\nINT\t1\t0\t0\t0\n",
+      stderr: ignored_line("ANN - unmeasured", 1602),
+    }
+
+    prints("fresh show ANN:1.2", ["ANN:1.2|word|1.600|~2.200|cat"])
+    stops("talk import grid", 3, "talk: it already exists")
+  })
+}
+
+test "up to 50 ignored points are reported, and the rest are counted" with scenarios {
+  count = each(50, 51, 60)
+  with_talk(() => {
+    write_estimates("ANN", List.filled_by(count, at => 2503 + at) + [1600])
+    lines = List.filled_by(50, at => ignored_line("ANN - unmeasured", 2503 + at)).join("")
+    more = if count > 50 { "tiers: warning: and {count - 50} more\n" } else { "" }
+    outcome = run_command("fresh import grid")
+    expect outcome.exit_code == 0 and outcome.stderr == lines + more
   })
 }
 
