@@ -849,6 +849,63 @@ test "up to 50 ignored points are reported, and the rest are counted" with scena
   })
 }
 
+// Some of a speaker's three tiers, whose names start with `prefix`, with times that often meet.
+fn any_tiers(edit rng: Rng, prefix: Str) -> List<GridTier> {
+  start = 1 + rng.below(2)
+  marked = List.filled_by(rng.below(4), _ => (rng.below(8) - 1, ["~", ""][rng.below(2)]))
+  all: List<GridTier> = [
+    intervals("{prefix}utterances", [(rng.below(2), 5, "u"), (5, 6, "")]),
+    intervals("{prefix}words", [(start, 3, ["w", "<none>", ""][rng.below(3)])]),
+    points("{prefix}{["unmeasured", "Unmeasured"][rng.below(2)]}", marked),
+  ]
+
+  all.filter(_ => rng.below(5) > 0)
+}
+
+fn owner_of(tier: GridTier) -> Str {
+  if tier.name.starts_with("A - ") { "A" } else { "B" }
+}
+
+test "each point of an imported speaker is used, reported or refused" (seed: u64) with scenarios {
+  var rng = random.new(seed)
+  var grid = any_tiers(edit rng, "A - ") + any_tiers(edit rng, ["B - ", ""][rng.below(2)])
+  rng.shuffle(edit grid)
+  skipped = grid.filter(_ => rng.below(6) == 0).map(tier => tier.name)
+  imported = grid.filter(tier => tier.items is :intervals(_) and not skipped.has(tier.name))
+
+  var refused_tiers = List<Text>(), warnings = List<Text>(), used = Set<(Text, Int)>()
+  for tier in grid.filter(tier => not tier.points().is_empty()) {
+    own = imported.filter(other => owner_of(other) == owner_of(tier))
+    if skipped.has(tier.name) != own.is_empty() { refused_tiers.push(tier.name) }
+    if skipped.has(tier.name) { continue }
+
+    spans = own.flat_map(other => other.intervals().filter(span => span.text != ""))
+    for point in tier.points() {
+      if spans.any(span => point.time == span.start or point.time == span.end) {
+        used.add((owner_of(tier), point.time.rank()))
+      } else {
+        warnings.push("tiers: warning: tier \"{tier.name}\" at {point.time}")
+      }
+    }
+  }
+
+  scenarios.run(main, autostart: false, () => {
+    write_file("grid", grid_text.encode(grid, 6))
+    skips = skipped.map(name => "--skip '{name}'").join(" ")
+    outcome = run_command("fresh import grid --speaker B {skips}")
+    heads = outcome.stderr.lines().map(line => Text(line.cut_last(':').0)).sorted()
+    if not refused_tiers.is_empty() {
+      expect outcome.exit_code == 1 and file_names() == ["grid"]
+      expect heads == refused_tiers.map(name => "tiers: refused: tier \"{name}\"").sorted()
+      return
+    }
+
+    expect outcome.exit_code == 0 and heads == warnings.sorted()
+    saved = interviews.decode(read_file_bytes("fresh") else panic("it was made"))
+    expect saved.tracks.sum(track => track.boundaries.count(time => time is none)) == used.size
+  })
+}
+
 // ## Crashes and other runs
 
 table Concurrent | arguments: Str {

@@ -47,8 +47,26 @@ pub spec fn is_selected(grid: [GridTier], selection: Selection, selected: [Sourc
     }
 }
 
+spec fn has_intervals(grid: [GridTier], selection: Selection, speaker: Str) -> Bool {
+  any tier in grid {
+    tier.items is :intervals(_)
+      and not selection.skip.has(tier.name)
+      and role_of(tier, selection.speaker) is some(role)
+      and role.speaker == speaker
+  }
+}
+
 pub fn select(grid: [GridTier], selection: Selection) -> List<Source> {
   claim if succeeds { is_selected(grid, selection, result) }
+
+  // A speaker's points are imported just when some of their interval tiers are.
+  claim if succeeds {
+    every tier in grid {
+      if tier.points().size > 0 and role_of(tier, selection.speaker) is some(role) {
+        selection.skip.has(tier.name) != has_intervals(grid, selection, role.speaker)
+      }
+    }
+  }
 
   var found = List<Source>(), taken = Set<Role>(), problems = List<Text>()
   for name in selection.skip {
