@@ -129,7 +129,7 @@ test "the same grids are imported and refused as in the model" (seed: u64) {
 test "speakers come in the order of their first tiers that aren't skipped" {
   grid: List<GridTier> = [
     intervals("A - notes", []),
-    points("C - unmeasured", [(5, "~")]),
+    points("C - unmeasured", []),
     intervals("B - sounds", [(0, 5, "b")]),
     intervals("A - words", []),
     intervals("B - words", [(0, 5, "b")]),

@@ -62,6 +62,7 @@ test "a translation needs the exact span of an utterance, or of a run of words" 
 }
 
 test "a point's mark is ~ or nothing" {
-  expect faults([points("unmeasured", [(1, "~"), (-2, ""), (3, "check")])])
+  marks = points("unmeasured", [(1, "~"), (-2, ""), (3, "check")])
+  expect faults([intervals("words", []), marks])
     == [`tier "unmeasured" at 0.003: the mark "check" has to be ~ or nothing`]
 }

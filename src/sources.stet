@@ -85,8 +85,30 @@ pub fn select(grid: [GridTier], selection: Selection) -> List<Source> {
     }
   }
 
+  imported =
+    Set.of(found.filter(source => source.role.kind is not none).map(source => source.role.speaker))
+  for tier in grid {
+    if tier.points().is_empty() { continue }
+    speaker = role_of(tier, selection.speaker)?.speaker else continue
+    is_skipped = selection.skip.has(tier.name)
+    if is_skipped == imported.has(speaker) {
+      problems.push("tier \"{tier.name}\": {parted_points(speaker, is_skipped)}")
+    }
+  }
+
   if not problems.is_empty() { fail Problems { all: problems } }
   found
+}
+
+// Without its point, an estimate would be imported as a measurement.
+fn parted_points(speaker: Str, is_skipped: Bool) -> Text {
+  if is_skipped {
+    "skipping its points would save {speaker}'s estimates as measured, "
+      + "so import it, or skip all of {speaker}'s tiers"
+  } else {
+    "it has points, but none of {speaker}'s interval tiers is imported, "
+      + "so check its code (to leave out a speaker, skip all of their tiers)"
+  }
 }
 
 fn objection(tier: GridTier, role: Role?) -> Text {
