@@ -16,6 +16,7 @@
 10. An import keeps every label of every tier that wasn't skipped, with its speaker, tier and measured times, or else writes nothing.
 11. An edit that names an edge, and succeeds, uses exactly the time that the edge had before the edit, to the millisecond.
 12. Naming another speaker's edge never changes that speaker's annotations.
+13. An import never passes over an imported speaker's unmeasured point without refusing or saying so.
 
 ## Other rules
 - Children needn't fill their parent. What they leave is a pause.
@@ -52,6 +53,8 @@
 - Halves round toward the later time, so -0.0005 is 0.
 - The times of pauses, of whole tiers and of the grid only have to be numbers. Intervals may be listed in any order. A text of only spaces is a label.
 - Both annotations of an overlap are named. An annotation is named once, however many faults it has, and not for a fault of its parent.
+- Ignored points are reported once the file is saved, by speaker and then as their tier lists them. An import that fails reports none.
+- An interval tier counts as imported even if it has only pauses, and its speaker's points are then reported as ignored.
 - A point with a wrong mark is refused even if it's at no boundary.
 - A tier of utterances that has only pauses counts as no utterances. Runs of words go by the grid's times, even at an unmeasured boundary, and a translation may hang from such a run.
 - A speaker is made only for a tier that isn't skipped, so `--speaker` does nothing if every tier has a code. A grid with no such tiers gives a file with no speakers.

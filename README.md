@@ -75,7 +75,7 @@ It exits with 1 if an edit, an import or an export is refused or an address isn'
 
 Correct that grid in Praat, save it as a text file, and import it under a new name. If you change nothing, you get exactly the same interview.
 
-An export gives each speaker five tiers, such as `ANN - utterances`, `ANN - words`, `ANN - sounds`, `ANN - translations` and `ANN - unmeasured`. An unmeasured boundary goes at its estimate, with a point marked `~` on the last of those. **After you measure such a boundary in Praat, delete its point.** An import gives a boundary only an order if one of its speaker's points is at the same millisecond, and takes every other as measured. So to move one without measuring it, move its point too.
+An export gives each speaker five tiers, such as `ANN - utterances`, `ANN - words`, `ANN - sounds`, `ANN - translations` and `ANN - unmeasured`. An unmeasured boundary goes at its estimate, with a point marked `~` on the last of those. **After you measure such a boundary in Praat, delete its point.** An import gives a boundary only an order if one of its speaker's points is at the same millisecond, and takes every other as measured. So to move one without measuring it, move its point too. **A boundary that has lost its point counts as measured,** whether the point was deleted or nudged, since the grid can't show that it wasn't.
 
 An export is refused, with the annotations' addresses, if a boundary has no estimate, two of a speaker's boundaries would get the same time, or a label is `<none>` or has control characters. So is an interview with no annotations.
 
@@ -85,7 +85,7 @@ An import reads Praat's long and short text forms, with LF or CRLF, in UTF-8 or,
 - A speaker's points go with their interval tiers. If a `CODE - unmeasured` tier has any points, it's refused when none of that speaker's interval tiers is imported, as after a change of code, and skipping it is refused when any of them is. To leave out a speaker, skip all of their tiers.
 - Times are first rounded to the millisecond, halves up.
 - An empty text is a pause, `<none>` is an annotation with no label, and any other text is kept exactly.
-- A point at no boundary is ignored, and one with a mark other than `~` or nothing is refused.
+- A point at none of its speaker's boundaries is ignored. The import succeeds, but standard error gives the tier and time of up to 50 such points, and counts the rest. A point with a mark other than `~` or nothing is refused.
 - A speaker with words but no utterances gets an unlabeled one for each run of words. A gap of at least `--pause`, 0.3 seconds by default, starts the next.
 - Nothing is clipped or dropped to fit. It refuses a word or sound that isn't inside one parent, a translation without an utterance's exact span, an overlap, an annotation with no length, a time that a file can't hold and a label with control characters. It gives the tier, start and label of up to 50, and counts the rest.
 
@@ -116,6 +116,7 @@ These proofs leave some things to the tests:
 For TextGrids:
 
 - **An import that succeeds keeps every label** of every tier that wasn't skipped, with its speaker and tier. Each edge has the grid's time, unless its speaker has a point there, and then it has only an order. For annotations with unmeasured edges, it's only tested that they keep their order and their parents, and that a repeated label is kept each time. Reading the grid's text, rounding its times and understanding its tiers' names are only tested too.
+- **A speaker's points are never left out while their interval tiers are imported,** or imported while those are left out. That each point is then either used or reported is only tested.
 - **An imported interview's tiers are valid,** which is checked on every call.
 - **Importing what was exported gives exactly the same interview.** This too is checked on every call: an export imports its own text before it prints or saves it.
 
@@ -131,7 +132,7 @@ Long runs of random edits are compared with two plain models, one for measured t
 
 Random commands that name edges are compared with the same commands with the times retyped from `show`. That tests that edges are read, and looked up before the edit, and that the file, the lines and the refusals are the same.
 
-Random grids are compared with a plain model of an import. That tests that it's refused just when it has to be, names just the annotations at fault, and adds nothing but the utterances for runs of words. Random interviews test that an export with nothing in its way succeeds.
+Random grids are compared with a plain model of an import. That tests that it's refused just when it has to be, names just the annotations at fault, and adds nothing but the utterances for runs of words. Random grids with tiers missing or skipped test that each point of an imported speaker is used, reported or refused. Random interviews test that an export with nothing in its way succeeds.
 
 Examples and simulations test:
 

@@ -27,11 +27,9 @@ pub fn grid_of(interview: Interview) -> Text {
 
 // Any pause will do, since exported words have their utterances.
 fn read_back(text: Str) -> List<Track>? {
-  interview = importing.interview_of(grid_text.decode(text), Selection {}, 1) catch _ {
-    return none
-  }
+  imported = importing.interview_of(grid_text.decode(text), Selection {}, 1) catch _ { return none }
 
-  interview.tracks
+  imported.interview.tracks
 }
 
 fn millis_of(reading: Reading) -> Millis? {

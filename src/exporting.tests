@@ -88,5 +88,6 @@ test "importing an export gives the same file" (seed: u64) {
   var rng = random.new(seed)
   all_tracks = [any_track(edit rng, "Å-"), Track { speaker: "words" }, any_track(edit rng, "B")]
   grid = grid_text.decode(exported(all_tracks))
-  expect importing.interview_of(grid, Selection {}, 300).encode() == samples.file_of(all_tracks)
+  imported = importing.interview_of(grid, Selection {}, 300)
+  expect imported.interview.encode() == samples.file_of(all_tracks) and imported.warnings.is_empty()
 }

@@ -9,13 +9,16 @@ import ./sources { Selection, Source, is_selected, role_of }
 import ./times { Millis }
 import ./tracks { Annotation, Tier, Track }
 
+// There's a warning for each point that's at none of its speaker's boundaries.
+pub data Imported { interview: Interview, warnings: List<Text> }
+
 // `pause` is the shortest gap, in milliseconds, between the utterances that are made from words.
-pub fn interview_of(grid: [GridTier], selection: Selection, pause: Int) -> Interview {
+pub fn interview_of(grid: [GridTier], selection: Selection, pause: Int) -> Imported {
   // Each label of each tier that isn't skipped is kept, with its speaker, tier and measured times.
   claim if succeeds {
     every source in grid {
       selection.skip.has(source.name)
-        or any track in result.tracks { keeps_tier(track, source, grid, selection) }
+        or any track in result.interview.tracks { keeps_tier(track, source, grid, selection) }
     }
   }
 
@@ -30,7 +33,7 @@ pub fn interview_of(grid: [GridTier], selection: Selection, pause: Int) -> Inter
 
   if not problems.is_empty() { fail Problems { all: problems } }
 
-  var interview = Interview.new()
+  var interview = Interview.new(), warnings = List<Text>()
   for done, draft in all_drafts {
     invariant interview.tracks.size == done
     invariant every at in 0..done {
@@ -38,13 +41,29 @@ pub fn interview_of(grid: [GridTier], selection: Selection, pause: Int) -> Inter
         and interview.tracks[at].speaker == speakers[at]
     }
 
-    track = track_of(draft)
+    table = edge_times(draft)
+    track = track_of(draft, table)
     proof nothing_is_lost(grid, selection, selected, draft, track)
     if layers.flaw(track) is not none { panic("a draft with no misfits makes a valid track") }
     interview.add_track(track) catch _ { panic("each speaker has a good code and one draft") }
+    for source in selected.filter(each => each.role.speaker == draft.speaker) {
+      warnings.append(ignored_points(grid[source.at], table))
+    }
   }
 
-  interview
+  Imported { interview, warnings }
+}
+
+// The point may have been nudged, or its boundary may have been measured by dragging it away.
+fn ignored_points(source: GridTier, table: [Millis]) -> List<Text> {
+  why = "the point is at no boundary, so it was ignored"
+  source.points()
+    .filter(point => not is_boundary(table, point.time))
+    .map(point => "tier \"{source.name}\" at {point.time}: {why}")
+}
+
+fn is_boundary(table: [Millis], time: Time) -> Bool {
+  time is :at(millis) and table.get(table.partition_point(each => each < millis)) == millis
 }
 
 // In the order of their first tiers.
@@ -57,10 +76,10 @@ fn speakers_of(selected: [Source]) -> List<Text> {
 }
 
 // Edges that have the same time share one boundary, whatever tiers they're on.
-fn track_of(draft: Draft) -> Track {
+fn track_of(draft: Draft, table: [Millis]) -> Track {
+  proved require table.is_sorted() and every tier: Tier { has_edges(table, draft.on(tier)) }
   claim result.speaker == draft.speaker and is_built(result, draft)
 
-  table = edge_times(draft)
   Track {
     speaker: draft.speaker,
     boundaries: table.map(time => if draft.unmeasured.has(:at(time)) { none } else { some(time) }),

@@ -121,7 +121,8 @@ test "the same grids are imported and refused as in the model" (seed: u64) {
     }
 
     if wrong.is_empty() {
-      expect interview_of(grid, Selection {}, pause).tracks == [modeled_track(all, unmeasured)]
+      expect interview_of(grid, Selection {}, pause).interview.tracks
+        == [modeled_track(all, unmeasured)]
     }
   }
 }
@@ -135,8 +136,8 @@ test "speakers come in the order of their first tiers that aren't skipped" {
     intervals("B - words", [(0, 5, "b")]),
   ]
 
-  found = interview_of(grid, Selection { skip: ["A - notes"] }, 300)
+  found = interview_of(grid, Selection { skip: ["A - notes"] }, 300).interview
   expect found.tracks.map(track => track.speaker) == ["C", "B", "A"]
   expect samples.sketch(found.tracks[1], :sound) == "0 b 5"
-  expect interview_of([], Selection { speaker: "A" }, 300).tracks.is_empty()
+  expect interview_of([], Selection { speaker: "A" }, 300).interview.tracks.is_empty()
 }

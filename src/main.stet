@@ -191,10 +191,13 @@ fn revise<E>(
 
 fn import_grid(path: Path, grid: Path, given: Importing) -> Text {
   selection = Selection { speaker: given.speaker, skip: given.skip }
-  storage.derive(grid, path, file => {
-    interview = importing.interview_of(grid_text.decode(file), selection, given.pause.units)
-    (interview.encode(), interview.tracks.map(track => listing.counts(track)).join(""))
+  imported = storage.derive(grid, path, file => {
+    made = importing.interview_of(grid_text.decode(file), selection, given.pause.units)
+    (made.interview.encode(), made)
   })
+
+  for line in refusals.shortened(imported.warnings) { tell("warning: {line}") }
+  imported.interview.tracks.map(track => listing.counts(track)).join("")
 }
 
 fn export_grid(path: Path, out: cli.File?) -> Text {
@@ -242,8 +245,10 @@ fn run(path: Path, command: Command) -> Text {
 const refused: u8 = 1
 const file_failed: u8 = 3
 
+fn tell(message: Str) { io.print_error("tiers: {labels.printable(message)}") }
+
 fn report(exit_code: u8, message: Str) -> u8 {
-  io.print_error("tiers: {labels.printable(message)}")
+  tell(message)
   exit_code
 }
 
@@ -271,7 +276,7 @@ fn main() -> u8 {
       addresses.NotFound(why) => report(refused, "{why}")
       refusals.Refusal(why) => report(refused, "refused: {why}")
       refusals.Problems(why) => {
-        for line in why.lines() { _ = report(refused, "refused: {line}") }
+        for line in why.lines() { tell("refused: {line}") }
         refused
       }
       interviews.Unreadable(why) => report(file_failed, "{options.source_name()}: {why}")

@@ -622,6 +622,12 @@ fn with_grids(scene: fn()) {
   })
 }
 
+// Makes `fresh` from the grid `short`, one of whose points is at no boundary.
+fn import_short() {
+  expect run_command("fresh import short --speaker ANN --skip style")
+    == CommandResult { stdout: "ANN\t1\t2\t2\t1\n", stderr: ignored_line("unmeasured", 1500) }
+}
+
 const grid_header = `File type = "ooTextFile" Object class = "TextGrid" 0 1 <exists>`
 
 test "an aligner's words and phones are imported, and given utterances" with scenarios {
@@ -653,7 +659,7 @@ test "every kind of tier is imported, once any other is skipped" with scenarios 
   with_grids(() => {
     outcome = run_command("fresh import short --speaker ANN")
     expect outcome.exit_code == 1 and outcome.stdout == "" and outcome.stderr.contains("style")
-    prints("fresh import short --speaker ANN --skip style", ["ANN|1|2|2|1"])
+    import_short()
     prints("fresh show", [
       "ANN|speaker",
       `ANN:1|utterance|1.000|2.000|say "é"`,
@@ -712,7 +718,7 @@ test "a grid that can't be read is named, and so is a file that's in the way" wi
 
 test "export prints the long form, or writes it to a new file" with scenarios {
   with_grids(() => {
-    prints("fresh import short --speaker ANN --skip style", ["ANN|1|2|2|1"])
+    import_short()
     expect run_command("fresh export")
       == CommandResult { stdout: grid_samples.exported.utf8_lossy() }
     prints("fresh export --out grid", [])

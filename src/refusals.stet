@@ -105,8 +105,10 @@ pub fn order_unknown(track: Track, time: Millis, boundary: Size) -> Refusal {
 // What's in the way of an import or an export. It's all told at once, to be mended in one sitting.
 pub data Problems { all: List<Text> }
 
-pub fn Problems.lines(self) -> List<Text> {
-  var lines = copy @all.first_items(most_named)
-  if @all.size > most_named { lines.push("and {@all.size - most_named} more") }
+pub fn Problems.lines(self) -> List<Text> { shortened(@all) }
+
+pub fn shortened(all: [Text]) -> List<Text> {
+  var lines = copy all.first_items(most_named)
+  if all.size > most_named { lines.push("and {all.size - most_named} more") }
   lines
 }

@@ -11,11 +11,11 @@ pub fn create(path: Path, interview: Interview) { io.save_new(path, interview.en
 
 // Makes the new file `out` from the bytes of `source`, and keeps it as private. `convert` returns
 // the new bytes and what it has to say, which is returned once they're saved.
-pub fn derive<E>(
+pub fn derive<Report: Owned, E>(
   source: Path,
   out: Path,
-  convert: pure fn([u8]) -> (List<u8>, Text) fails E,
-) -> Text {
+  convert: pure fn([u8]) -> (List<u8>, Report) fails E,
+) -> Report {
   // The new file is private unless it was found that it needn't be.
   claim before io.save_new(saved, _, _) {
     privacy.may_share(path: source, out: saved) returned true
