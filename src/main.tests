@@ -181,6 +181,30 @@ test "a label that starts with -o or -h isn't taken for an option" with scenario
   })
 }
 
+test "divide doesn't take an --out that follows -- for a label" with scenarios {
+  operands = each(
+    "ANN:2.1 the cat sat -- -s --out copy.tier",
+    "ANN:2.1 -- --out=copy.tier -s",
+    "ANN:2.1 --out second -- -s --out",
+    "ANN:2.1 -- -s -- --out=",
+    "-- --out copy.tier ANN:2.1 -s",
+  )
+
+  with_talk(() => {
+    stops("talk divide {operands}", 2, "--out goes before --, since labels follow it (see --help)")
+    expect file_names() == ["talk"]
+  })
+}
+
+test "other labels that look like --out are saved after --" with scenarios {
+  with_talk(() => {
+    prints("talk divide ANN:2.1 -- --outer -out", [
+      "ANN:2.1.1|sound|3.000|~3.200|--outer", "ANN:2.1.2|sound|~3.200|3.400|-out",
+    ])
+    prints("talk translate ANN:2 -- --out", ["ANN:2.t|translation|3.000|4.000|--out"])
+  })
+}
+
 test "split takes a time, a part or neither" with scenarios {
   with_talk(() => {
     prints("talk split ANN:2.1 --tail t", [
