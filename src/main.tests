@@ -486,6 +486,26 @@ test "with --out, each edit leaves the original and saves the same result" with 
   })
 }
 
+test "an edit that names a copy leaves the original, wherever -- and --out are" with scenarios {
+  words = each(edit_commands).words().list()
+  out = each("--out second", "--out=second")
+  with_talk(() => {
+    prints("talk label ANN:2.1 '' --was sat", ["ANN:2.1|word|3.000|3.400|"])
+    before = read_file_bytes("talk")
+    for out_at in 0..=words.size {
+      for dashes_at in 0..=words.size + 1 {
+        var line = words.map(word => Text(word))
+        line.insert(out_at, out)
+        line.insert(dashes_at, "--")
+        outcome = run_command("talk {line.join(" ")}")
+        expect read_file_bytes("talk") == before
+        expect (outcome.exit_code, file_names()) is (0, ["second", "talk"]) | (2, ["talk"])
+        main_host().run_function(() => io.remove("second"))
+      }
+    }
+  })
+}
+
 test "no edit takes a dash and a letter for an option, apart from -h" with scenarios {
   command = each(edit_commands)
   with_talk(() => {
