@@ -42,6 +42,7 @@
 - Escapes such as `\x09` aren't read in `--was` or `--tail`, which need the character itself. So a label that another program saved with a NUL can't be replaced.
 - `-h` and `--` are labels only after a `--`. So `divide ANN:1 well -- yes` has two words.
 - Before `--`, the argument `-o` is a bad command line, and so is one that only starts like `-o` or `-h`, such as `-os`. The message says that a label with a dash first goes after `--`, and that a copy is named by `--out`.
+- Only `divide` refuses the label `--out`, or one that starts with `--out=`. `add`, `label` and `translate` save it after a `--`.
 - A copy has mode 0600 if the original's mode or its POSIX access list keeps anyone from reading it, or if a folder that someone can't enter is above the original but not above the copy. It also does if those permissions can't be looked at.
 - `find` matches whole labels. Case matters, but not whether an accent was typed as a separate character. It lists by speaker and then in order, and succeeds even if it finds nothing.
 - A speaker's code has no combining marks.

@@ -60,7 +60,7 @@ An edge may be any speaker's, or the edited annotation's own. It stands for the 
 
 `--was` and `--tail` match as `find` does: it doesn't matter whether an accent is a separate character, but case does, and so does a missing or different accent. A split's halves keep the characters that were saved, and a new label is saved just as it's typed.
 
-An edit replaces FILE, unless `--out NEW_FILE` names a file that doesn't exist yet. Put `--` before a label that starts with a dash.
+An edit replaces FILE, unless `--out NEW_FILE` names a file that doesn't exist yet. Put `--` before a label that starts with a dash. Options can't follow it, so `--out` goes before `--`, as in `divide ANN:1 --out copy.tier -- cat -s`. In `divide`, an `--out` or `--out=…` after `--` is a bad command line, and nothing is written.
 
 An edit in place keeps the file's permissions. If everyone may read FILE, a copy has the permissions of any new file. Otherwise it has mode 0600 from the start, as it does when it leaves a private folder that FILE is in. A file that `import` or `export --out` makes is as private as a copy of its source would be. That can't protect a file on a disk that ignores modes, such as a FAT memory stick.
 

@@ -255,8 +255,9 @@ fn report(exit_code: u8, message: Str) -> u8 {
 // cli would read the label -hh as -h -h, and succeed without saving it. It would refuse -o, which
 // may be meant as a label or as --out, but without saying what to type.
 fn read_options() -> Options {
-  for argument in Env.args() {
-    if argument == "--" { break }
+  all = Env.args()
+  dashes_at = all.find_where(argument => argument == "--") else all.size
+  for argument in all[..dashes_at] {
     if argument.starts_with("-o") or (argument.starts_with("-h") and argument != "-h") {
       fail cli.invalid(
         "tiers",
@@ -265,7 +266,15 @@ fn read_options() -> Options {
     }
   }
 
-  cli.read<Options>("tiers", reject_repeats: true)
+  options = cli.read<Options>("tiers", reject_repeats: true)
+
+  // divide takes any number of labels, so it would save a late --out as one, and edit the original.
+  has_late_out = all[dashes_at..].any(each => each == "--out" or each.starts_with("--out="))
+  if has_late_out and options.command is :divide(_, _, _) {
+    fail cli.invalid("tiers", "--out goes before --, since labels follow it")
+  }
+
+  options
 }
 
 fn main() -> u8 {
