@@ -2,7 +2,7 @@
 import ./adding
 import ./joining
 import ./labels { keeps_labels, same_labels, same_writing }
-import ./layers { is_valid, keeps_parents }
+import ./layers { has_room, is_valid, keeps_parents }
 import ./moving { Edge }
 import ./refusals { Refusal }
 import ./removing
@@ -29,6 +29,9 @@ pub fn apply(track: Track, target: Place?, change: Edit) -> Track {
 
   // Each child stays inside its parent, and no two annotations on a tier overlap.
   claim if succeeds { is_valid(result) and result.speaker == track.speaker }
+
+  // No annotation is squeezed to nothing, even at 0 or the latest time.
+  claim if succeeds and has_room(track) { has_room(result) }
 
   // No estimate is saved as a measurement, since the only new times are those that the edit gives.
   claim if succeeds {

@@ -258,6 +258,51 @@ test "with unmeasured boundaries, the same edits are made and refused as in the 
   }
 }
 
+// Returns an edit of any kind, most of whose times are 0 or the latest.
+fn edit_at_limits(edit rng: Rng, track: Track, target: Place?) -> Edit {
+  inner = u32(1 + rng.below(50))
+  limit = u32([0, order_model.latest][rng.below(2)])
+  edges: List<Edge> = [:stays, :loses_its_time, :goes_to(limit), :goes_to(inner)]
+  is_alone = rng.below(2) == 0
+  match rng.below(12) {
+    0 | 1 | 2 => :add(min(inner, limit), max(inner, limit), any_label(edit rng))
+    3 => :split(:at([limit, inner][rng.below(2)]), "")
+    4 => :split(if rng.below(3) == 0 { :unmeasured } else { :before_part(rng.below(4)) }, "")
+    5 => {
+      from = track.boundaries[track.at(target else return :join).start..].filter_map(each => each)
+      :shift(Int(limit) - (from.first() else inner), is_alone)
+    }
+    6 => :divide([any_label(edit rng), any_label(edit rng)])
+    7 => [Edit.translate("t"), Edit.remove, Edit.join][rng.below(3)]
+    else => :move_edges(edges[rng.below(4)], edges[rng.below(4)], is_alone)
+  }
+}
+
+// Few or none of its outer boundaries are measured, and it may already be squeezed at either end.
+fn open_ended_track(edit rng: Rng) -> Track {
+  var track = partly_measured_track(edit rng)
+  size = track.boundaries.size
+  (first, last) = (rng.below(size / 2 + 1), size - 1 - rng.below(size / 2 + 1))
+  for at in 0..size {
+    if at <= first or last <= at { track.boundaries[at] = none }
+  }
+
+  if first < last and rng.below(4) == 0 { track.boundaries[first] = 0 }
+  if first < last and rng.below(4) == 0 { track.boundaries[last] = u32.max_value() }
+  track
+}
+
+test "at 0 and the latest time, the same edits are made and refused as in the model" (seed: u64) {
+  var rng = random.new(seed)
+  for _ in 0..10 {
+    var track = open_ended_track(edit rng)
+    for _ in 0..10 {
+      target = any_target(edit rng, track)
+      check_against_model(edit track, target, edit_at_limits(edit rng, track, target))
+    }
+  }
+}
+
 // The claims start from a place, and end before anything is printed. This covers both of those
 // ends.
 test "each address finds its annotation, and the listings have each one once" (seed: u64) {

@@ -54,6 +54,18 @@ pub spec fn is_valid(track: Track) -> Bool {
   times_rise(track.boundaries) and is_layered(track) and uses_every_boundary(track)
 }
 
+// Nothing has to end by time 0 or start at the latest time, which would leave it no length. This
+// isn't part of being valid, since a file that breaks it has to open to be mended.
+pub spec fn has_room(track: Track) -> Bool {
+  every tier: Tier {
+    every each in track.on(tier) {
+      every at, boundary in track.boundaries {
+        (if each.end <= at { boundary != 0 }) and if at <= each.start { boundary != 4_294_967_295 }
+      }
+    }
+  }
+}
+
 // Each child is still in the parent that it had, for a change that adds and removes no annotation.
 pub spec fn keeps_parents(before: Track, after: Track) -> Bool {
   stay_together(before, after, :word, :utterance)

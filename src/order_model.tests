@@ -15,6 +15,7 @@ pub data Draft { items: List<Item>, times: Map<Int, Int> }
 pub data Refused { at_stake: List<Size> = [] }
 
 const spacing = 100
+pub const latest = 4_294_967_295
 
 fn point_of(boundary: Size) -> Int { (boundary + 1) * spacing }
 
@@ -58,6 +59,12 @@ pub fn Draft.track(self, speaker: Str) -> Track {
 }
 
 pub fn edited(draft: Draft, target: Item?, change: Edit) -> Draft {
+  after = carried_out(draft, target, change)
+  if after.squeezed().size > draft.squeezed().size { fail Refused {} }
+  after
+}
+
+fn carried_out(draft: Draft, target: Item?, change: Edit) -> Draft {
   if change is :add(start, end, label) { return added(draft, target, start, end, label) }
 
   it = target else fail Refused {}
@@ -129,6 +136,21 @@ fn settled(draft: Draft) -> Draft? {
   })
 
   if items.any(item => item.start == item.end) { none } else { Draft { ..draft, items } }
+}
+
+// The position of each item that has to end by 0 or start at the latest time, with that time.
+fn Draft.squeezed(self) -> List<(Size, Int)> {
+  var found = List<(Size, Int)>()
+  for point in @points() {
+    time = @times.get(point) else continue
+    for at, item in @items {
+      if (time == 0 and item.end <= point) or (time == latest and point <= item.start) {
+        found.push_unique((at, time))
+      }
+    }
+  }
+
+  found
 }
 
 // A free point before, between and after those in use. The point after each is free too.
@@ -208,6 +230,7 @@ fn cut_point(draft: Draft, target: Item, cut: Cut) -> Int {
     :unmeasured => if parts.is_empty() { target.start + 1 } else { fail Refused {} }
     :before_part(number) => (parts.get(number - 1) else fail Refused {}).start
     :at(time) => {
+      if not 0 < time < latest { fail Refused {} }
       for point, measured in draft.times {
         if measured == time { return point }
       }
@@ -236,7 +259,7 @@ fn shifted(draft: Draft, target: Item, offset: Int, is_alone: Bool) -> Draft {
   var wanted = Map<Int, Int?>()
   for point, time in draft.times {
     if not target.start <= point <= target.end { continue }
-    if not 0 <= time + offset <= 4_294_967_295 { fail Refused {} }
+    if not 0 <= time + offset <= latest { fail Refused {} }
     wanted[point] = time + offset
   }
 
@@ -247,6 +270,7 @@ fn shifted(draft: Draft, target: Item, offset: Int, is_alone: Bool) -> Draft {
 // Gives some points the times that are `wanted`. If `is_alone`, the target's family first steps in
 // from whichever of its edges are among them.
 fn retimed(take draft: Draft, target: Item, wanted: Map<Int, Int?>, is_alone: Bool) -> Draft {
+  already_squeezed = draft.squeezed()
   var new_points = Map.of(wanted.keys(), point => (point, point))
   if is_alone and wanted.has(target.start) { new_points[target.start] += 1 }
   if is_alone and wanted.has(target.end) { new_points[target.end] -= 1 }
@@ -261,12 +285,14 @@ fn retimed(take draft: Draft, target: Item, wanted: Map<Int, Int?>, is_alone: Bo
     if time is some(measured) { draft.times[new_points[point]] = measured }
   }
 
-  settled(draft) else fail squeezed_out(draft, new_points.values())
+  at_limits = draft.squeezed().filter(each => not already_squeezed.has(each)).map(each => each.0)
+  if at_limits.is_empty() and settled(draft) is some(after) { return after }
+  fail squeezed_out(draft, new_points.values(), at_limits.map(at => draft.items[at]))
 }
 
 // If a move were forced through, it would push along each time that it passed. That would leave
-// some items between two equal times.
-fn squeezed_out(draft: Draft, moved_points: [Int]) -> Refused {
+// some items between two equal times, besides those that are against a limit.
+fn squeezed_out(draft: Draft, moved_points: [Int], at_limits: [Item]) -> Refused {
   var pushed = copy draft.times
   for mover in moved_points {
     limit = draft.times.get(mover) else continue
@@ -281,6 +307,7 @@ fn squeezed_out(draft: Draft, moved_points: [Int]) -> Refused {
 
   timed = draft.points().filter(point => pushed.has(point))
   losing(draft, item => {
+    if at_limits.has(item) { return true }
     first = timed.last_where(point => point <= item.start) else return false
     last = timed.first_where(point => point >= item.end) else return false
     pushed[first] == pushed[last]
