@@ -17,6 +17,7 @@
 11. An edit that names an edge, and succeeds, uses exactly the time that the edge had before the edit, to the millisecond.
 12. Naming another speaker's edge never changes that speaker's annotations.
 13. An import never passes over an imported speaker's unmeasured point without refusing or saying so.
+14. No edit squeezes an annotation to nothing, even at 0 or the latest time.
 
 ## Other rules
 - Children needn't fill their parent. What they leave is a pause.
@@ -24,7 +25,7 @@
 - A move never changes the order of annotations, or an annotation's parent or speaker. It's refused rather than squeeze out or clip another annotation, even one with no label.
 - A measured time that's shifted by `--by` still counts as measured. An annotation with no measured time can't be shifted.
 - `move --by --alone` parts only measured edges. An unmeasured one stays shared with its neighbor, since parting them would record a pause that nobody measured.
-- An estimate never decides an edit. If the time for `add` or `split --at` could be on either side of an unmeasured boundary, and it matters which, the edit is refused. A side doesn't count if it's outside the parent or the annotation that's split, or if the new annotation couldn't fit there.
+- An estimate never decides an edit. If the time for `add` or `split --at` could be on either side of an unmeasured boundary, and it matters which, the edit is refused. A side doesn't count if it's outside the parent or the annotation that's split, or if the new annotation couldn't fit there. For `add`, it still counts if only 0 or the latest time rules it out.
 - Edges are looked up before the edit's own address, and `--start` before `--end`. If several of those are at fault, only the first is named.
 - If a speaker's code starts with a dash, their edge is joined to its option, as in `--start=-A:1.end`.
 - An unmeasured boundary that an edit catches between two equal measured times can only be at that time, so it becomes one boundary with them.
@@ -35,6 +36,8 @@
 - An utterance has at most one translation, which can't be split, joined or moved by itself.
 - A parent's label isn't compared with its children's, or changed when theirs are.
 - A refused move names each label that it would squeeze out, at either edge, if it pushed along the times that it passed.
+- An annotation that a file already has squeezed against 0 or the latest time doesn't stop other edits. It can be labeled, joined, moved or removed, but not split, divided or translated, since that would make another with no length.
+- An `add` that would only squeeze others against 0 or the latest time says that it would leave no room for them, and names each.
 - A refusal names up to 50 labels, annotations, points or tiers, and counts the rest.
 - A label that's typed has to be UTF-8 with no control characters. One that another program saved with them is kept, and shown with escapes such as `\x09`. Direction marks and Unicode's line separators are allowed, and only a refusal escapes them.
 - `--tail` has to start between two of the saved characters, so it can take an accent from its letter only if that was saved as a separate character.

@@ -58,6 +58,8 @@ T is a time in seconds, or an *edge*: an annotation's address followed by `.star
 
 An edge may be any speaker's, or the edited annotation's own. It stands for the time that `show` lists for it before the edit, and the edit goes as if you'd typed that. It makes no link, so if the question's end moves later, the answer stays. An edge that's shown with `~` or `?` is refused, since an estimate is never saved as a measurement: measure it first with `move`. `--by` and `--pause` take only numbers.
 
+Times run from 0 to 4294967.295. An edit is refused if it would leave an annotation no length at either limit, such as from `?` to 0.000. A file that already has one still opens, and moving that edge mends it.
+
 `--was` and `--tail` match as `find` does: it doesn't matter whether an accent is a separate character, but case does, and so does a missing or different accent. A split's halves keep the characters that were saved, and a new label is saved just as it's typed.
 
 An edit replaces FILE, unless `--out NEW_FILE` names a file that doesn't exist yet. Put `--` before a label that starts with a dash. Options can't follow it, so `--out` goes before `--`, as in `divide ANN:1 --out copy.tier -- cat -s`. In `divide`, an `--out` or `--out=…` after `--` is a bad command line, and nothing is written.
@@ -93,7 +95,8 @@ An import reads Praat's long and short text forms, with LF or CRLF, in UTF-8 or,
 
 For every edit that succeeds, on any file that was accepted:
 
-- **The tiers stay valid.** Each word is inside an utterance, each sound is inside a word, and each translation has the span of an utterance. Annotations on a tier don't overlap or have zero length, measured times agree with their order, and each boundary belongs to an annotation. A file that breaks one of those rules is never accepted.
+- **The tiers stay valid.** Each word is inside an utterance, each sound is inside a word, and each translation has the span of an utterance. Annotations on a tier don't overlap, each ends at a later boundary than it starts, measured times agree with their order, and each boundary belongs to an annotation. A file that breaks one of those rules is never accepted.
+- **No annotation is squeezed against 0 or the latest time,** if none was before. That's checked on every call. In a file that already has one, it's only tested that an edit squeezes no other.
 - **Each label stays with its annotation.** A new label goes on the annotation that it was given for. A split divides the label between its halves, and drops only spaces at the cut. That the second half gets what `--tail` spells is checked on every call. A join has both labels in order. The only label that's ever lost is the one that `--was` spells out, however its accents were typed.
 - **Each measured time stays with its annotation,** unless the edit changes that edge. A move gives the edges that it names just the times asked for, and `--by` shifts just the measured times from the annotation's start to its end. Whatever shares those boundaries follows, or with `--alone`, only the annotation's own dependents do.
 - **No estimate is saved as a measurement.** The only new times are those that the edit gives or shifts. An unmeasured edge that the edit doesn't move stays unmeasured, unless it's caught between a new time and an equal one that was already measured.
@@ -124,7 +127,7 @@ For TextGrids:
 
 Long runs of random edits are compared with two plain models, one for measured times and one for any mix of measured and unmeasured boundaries. That tests:
 
-- That an edit is refused only when it has to be, and always when an estimate would have to decide.
+- That an edit is refused only when it has to be, and always when an estimate would have to decide. That includes edits at 0 and the latest time.
 - That `--tail` finds the ending that it spells, however either has its accents.
 - Which unmeasured edges share a boundary afterward, and that children stay with the right parent through edits other than a move, such as a split at an unmeasured word.
 - That a refusal's message names just the labels at stake, at their addresses. For a split, that's the outermost one that it would cut through.

@@ -6,6 +6,7 @@ import ./labels { labels_on, same_labels }
 import ./layers { is_layered, is_valid, keeps_parents, times_rise, uses_every_boundary }
 import ./refusals { Refusal, name }
 import ./rows { is_in_family, nests, time_at }
+import ./squeezing
 import ./times { Millis, adds_no_time }
 import ./tracks { Annotation, Place, Tier, Track, is_in_use }
 
@@ -419,15 +420,15 @@ fn settled(before: Track, after: Track) -> Track {
 fn explain(before: Track, after: Track, clash: Clash) -> Refusal {
   // `clash` is only the first. A move of both edges can squeeze out a label at each.
   stretches = passed_over(before.boundaries, after.boundaries)
-  squeezed = Tier.all.flat_map(tier => {
+  var squeezed = squeezing.newly_squeezed(before, after) + Tier.all.flat_map(tier => {
     stretches.flat_map(((from, to)) => before.between(tier, from, to))
   })
 
   if squeezed.is_empty() { return closed_pause(before, clash.first + 1) }
 
-  labeled = squeezed.filter(place => not before.at(place).label.is_empty())
-  if labeled.is_empty() { return :no_room(name(before, squeezed[0])) }
-  :discards(labeled.map(place => name(before, place)))
+  squeezed.sort_by(place => (Int(place.tier), place.index))
+  squeezed.dedup()
+  refusals.squeezed_out(before, squeezed)
 }
 
 // Returns the stretch around each moved boundary, as far as the measured ones that it has reached

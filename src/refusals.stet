@@ -38,7 +38,8 @@ pub type Refusal =
   | nothing_measured(Named)
   | unmeasured_edge(EdgeAddress)
   | out_of_range
-  | no_room(Named)
+  | no_room(List<Named>)
+  | no_length(Named)
   | would_overlap(Named, Named)
   | would_stray(child: Named, parent: Named)
 
@@ -74,7 +75,8 @@ pub Refusal is Shown {
         "{target} has no measured time to move, and an estimate isn't one"
       :unmeasured_edge(edge) => "{edge} has no measured time, and an estimate isn't one"
       :out_of_range => "it would put a time before 0 or after {seconds(u32.max_value())}"
-      :no_room(squeezed) => "it would leave no room for {squeezed}"
+      :no_room(squeezed) => "it would leave no room for {listed(squeezed)}"
+      :no_length(target) => "{target} has no length, so move its edge first"
       :would_overlap(first, second) => "{first} would overlap {second}"
       :would_stray(child, parent) => "{child} wouldn't be inside {parent}"
     }
@@ -87,6 +89,13 @@ const most_named = 50
 fn listed(all: [Named]) -> Text {
   named = all.first_items(most_named).map(each => "{each}").join(", ")
   if all.size > most_named { "{named} and {all.size - most_named} more" } else { named }
+}
+
+// For a move that would leave some annotations no length.
+pub fn squeezed_out(track: Track, squeezed: [Place]) -> Refusal {
+  labeled = squeezed.filter(place => not track.at(place).label.is_empty())
+  if labeled.is_empty() { return :no_room([name(track, squeezed[0])]) }
+  :discards(labeled.map(place => name(track, place)))
 }
 
 // For a time that could be on either side of an unmeasured boundary.
