@@ -825,6 +825,20 @@ test "a sound that crosses its word's end is refused, and nothing is written" wi
   })
 }
 
+test "of two tiers with one name, one has to be renamed before it's skipped" with scenarios {
+  with_talk(() => {
+    words = `"IntervalTier" "ANN - words" 0 1 1 0 1`
+    write_file("twice", "{grid_header} 2 {words} \"yes\" {words} \"yeah\"")
+    stops(
+      "fresh import twice",
+      1,
+      `refused: tier "ANN - words": ANN already has a tier of that kind, `
+        + "and skipping this name leaves out every tier that has it, so one has to be renamed first",
+    )
+    prints("fresh import twice --skip 'ANN - words'", [])
+  })
+}
+
 test "a refusal has a line for each of 50 annotations, and counts the rest" with scenarios {
   count = each(50, 51, 60)
   with_talk(() => {
