@@ -1,3 +1,4 @@
+import random { Rng }
 import ./grid_samples { intervals, points, problems }
 
 fn named(names: [Str]) -> List<GridTier> { names.map(name => intervals(name, [])) }
@@ -52,4 +53,30 @@ test "--skip leaves out every tier of exactly that name" {
   grid = named(["notes", "A - words", "notes", "A - Words"])
   expect select(grid, Selection { skip: ["notes", "A - words", "notes"] })
     == [Source { role: Role { speaker: "A", kind: :word }, at: 3 }]
+}
+
+const tier_names: List<Text> = ["A - words", "A - Words", "A - unmeasured", "unmeasured", "notes"]
+
+fn any_tier(edit rng: Rng) -> GridTier {
+  name = tier_names[rng.below(tier_names.size)]
+  if name.ends_with("unmeasured") == (rng.below(5) == 0) { return intervals(name, []) }
+  points(name, List.filled(rng.below(2), (1, "~")))
+}
+
+test "a refusal only advises a --skip that's allowed, and loses no tier of use" (seed: u64) {
+  var rng = random.new(seed)
+  for _ in 0..20 {
+    grid = List.filled_by(2 + rng.below(4), _ => any_tier(edit rng))
+    lines = problems(() => select(grid, Selection { speaker: "A" }))
+    for name in tier_names {
+      head = "tier \"{name}\": "
+      if not lines.any(line => line.starts_with(head) and line.contains("--skip")) { continue }
+
+      lost = grid.filter(tier => tier.name == name)
+      expect lost.size == 1 or lost.all(tier => role_of(tier, "A") is none)
+
+      after = problems(() => select(grid, Selection { speaker: "A", skip: [name] }))
+      expect not after.any(line => line.starts_with(head))
+    }
+  }
 }
