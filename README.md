@@ -83,7 +83,7 @@ An export is refused, with the annotations' addresses, if a boundary has no esti
 
 An import reads Praat's long and short text forms, with LF or CRLF, in UTF-8 or, after a byte order mark, UTF-16.
 
-- A tier is named `CODE - KIND`, or just `KIND` for the `--speaker`. An interval tier's KIND is utterance, word, sound, phone or translation, with or without an s, and a point tier's is unmeasured. KIND's case doesn't matter. Any other tier is refused, as is a speaker's second of one kind, unless `--skip` gives its exact name.
+- A tier is named `CODE - KIND`, or just `KIND` for the `--speaker`. An interval tier's KIND is utterance, word, sound, phone or translation, with or without an s, and a point tier's is unmeasured. KIND's case doesn't matter. Any other tier is refused, as is a speaker's second of one kind, unless `--skip` gives its exact name. `--skip` leaves out every tier of that name, so to keep one of two that have the same name, rename the other first.
 - A speaker's points go with their interval tiers. If a `CODE - unmeasured` tier has any points, it's refused when none of that speaker's interval tiers is imported, as after a change of code, and skipping it is refused when any of them is. To leave out a speaker, skip all of their tiers.
 - Times are first rounded to the millisecond, halves up.
 - An empty text is a pause, `<none>` is an annotation with no label, and any other text is kept exactly.

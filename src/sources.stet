@@ -73,6 +73,7 @@ pub fn select(grid: [GridTier], selection: Selection) -> List<Source> {
     if grid.all(tier => tier.name != name) { problems.push("there's no tier \"{name}\" to skip") }
   }
 
+  clashing = clashing_names(grid, selection.speaker)
   for at, tier in grid {
     if selection.skip.has(tier.name) { continue }
 
@@ -81,7 +82,7 @@ pub fn select(grid: [GridTier], selection: Selection) -> List<Source> {
       taken.add(known)
       found.push(Source { role: known, at })
     } else {
-      problems.push("tier \"{tier.name}\": {objection(tier, role)}")
+      problems.push("tier \"{tier.name}\": {objection(tier, role, clashing.has(tier.name))}")
     }
   }
 
@@ -111,8 +112,23 @@ fn parted_points(speaker: Str, is_skipped: Bool) -> Text {
   }
 }
 
-fn objection(tier: GridTier, role: Role?) -> Text {
-  advice = "so rename it or leave it out with --skip"
+// The names that several tiers have, one or more of which could be imported.
+fn clashing_names(grid: [GridTier], speaker: Text?) -> Set<Text> {
+  var counts = Map<Text, Int>()
+  for tier in grid { counts.increment(tier.name) }
+  usable = grid.filter_map(tier => role_of(tier, speaker).map(_ => Text(tier.name)))
+  Set.of(usable.filter(name => counts[name] > 1))
+}
+
+fn objection(tier: GridTier, role: Role?, has_clashing_name: Bool) -> Text {
+  advice = if has_clashing_name {
+    "and skipping this name leaves out every tier that has it, so one has to be renamed first"
+  } else if role is not none and not tier.points().is_empty() {
+    "so move this one's points there, and remove it"
+  } else {
+    "so rename it or leave it out with --skip"
+  }
+
   if role is some(known) {
     if not is_code(known.speaker) { return "{SpeakerError.bad_code(known.speaker)}" }
     return "{known.speaker} already has a tier of that kind, {advice}"

@@ -41,6 +41,22 @@ test "a refusal says what's wrong with each tier" {
   ]
 }
 
+test "a tier isn't said to be skippable if that would lose words or points" {
+  grid: List<GridTier> = [
+    points("A - words", []),
+    intervals("A - words", []),
+    points("A - unmeasured", []),
+    points("A - Unmeasured", [(1, "~")]),
+  ]
+
+  expect problems(() => select(grid, Selection {})) == [
+    `tier "A - words": the only kind of point tier is unmeasured, `
+      + "and skipping this name leaves out every tier that has it, so one has to be renamed first",
+    `tier "A - Unmeasured": A already has a tier of that kind, `
+      + "so move this one's points there, and remove it",
+  ]
+}
+
 test "a tier with no code counts among its speaker's" {
   grid =
     each(named(["words", "A - words"]), [points("A - unmeasured", []), points("unmeasured", [])])
