@@ -278,6 +278,39 @@ test "find lists each speaker's occurrences, with the word around each" with sce
   })
 }
 
+test "a refused add names the first sibling that it has to overlap, on any tier" with scenarios {
+  setups: List<(Text, List<Str>)> = [
+    ("ANN", ["split ANN:1 --tail 'cat sat'", "split ANN:2 --tail sat"]),
+    ("ANN:1", ["divide ANN:1 the cat sat"]),
+    ("ANN:1.1", ["divide ANN:1 all", "divide ANN:1.1 the cat sat"]),
+  ]
+
+  (parent, edit_lines) = each(setups)
+  above = if parent == "ANN" { "ANN:" } else { "{parent}." }
+  (the, cat, sat) = ("{above}1 \"the\"", "{above}2 \"cat\"", "{above}3 \"sat\"")
+  with_cat(edit_lines, () => {
+    command = "talk add {parent} um"
+    stops("{command} --start 1 --end {each("1.001", "2.8")}", 1, "refused: it would overlap {the}")
+    stops("{command} --start 1.001 --end 2.8", 1, "refused: it would overlap {sat}")
+
+    no_pause = "refused: there's no pause that it fits in, and it could overlap anything from"
+    stops("{command} --start 1.2 --end 1.5", 1, "{no_pause} {the} to {sat}")
+    expect run_command("talk move {above}3 --start 2.2").exit_code == 0
+    stops("{command} --start 1.2 --end 1.5", 1, "{no_pause} {the} to {cat}")
+    stops("{command} --start 1.2 --end 2.5", 1, "refused: it would overlap {cat}")
+  })
+}
+
+test "an add that may only miss its parent isn't said to overlap the one sibling" with scenarios {
+  with_cat(["divide ANN:1 all", "move ANN:1 --start none"], () => {
+    stops(
+      "talk add ANN:1 um --start 1 --end 2",
+      1,
+      `refused: there's no pause that it fits in, and it could overlap ANN:1.1 "all"`,
+    )
+  })
+}
+
 // ## The first and last times
 
 // Runs a test's commands on a machine where `talk` has ANN:1 "the cat sat" from 1 to 2.8 seconds,
