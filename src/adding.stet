@@ -22,6 +22,15 @@ pub fn add(track: Track, parent: Place?, start: Millis, end: Millis, label: Str)
   claim if succeeds { keeps_labels(track, result, "") }
   claim if succeeds { is_added(track, result, parent, start, end, label) }
 
+  // It only says that it would overlap an annotation when it must.
+  claim if fails Refusal.overlaps(named) {
+    any place: Place {
+      place.index < track.on(place.tier).size
+        and named == name(track, place)
+        and must_overlap(track, track.at(place), start, end)
+    }
+  }
+
   if end <= start { fail Refusal.ends_too_soon }
 
   tier = if parent is some(place) { parts_tier(place) } else { Tier.utterance }
@@ -79,6 +88,28 @@ pub spec fn is_added(
           and keeps_the_rest(before, after, tier, index, slot, start, end)
       }
   }
+}
+
+// Whenever the unmeasured boundaries really are, `other` shares some time with `start` to `end`.
+spec fn must_overlap(track: Track, other: Annotation, start: Millis, end: Millis) -> Bool {
+  every micros: List<Int> {
+    if could_be_true(track, micros) {
+      micros[other.start] < end * 1000 and start * 1000 < micros[other.end]
+    }
+  }
+}
+
+// `micros` gives each boundary a time in microseconds, which agrees with all that the track says.
+spec fn could_be_true(track: Track, micros: [Int]) -> Bool {
+  micros.size == track.boundaries.size
+    and (every at, time in micros {
+      0 <= time <= 4_294_967_295_000
+        and (if track.boundaries[at] is some(measured) { time == measured * 1000 })
+        and every earlier in 0..at { micros[earlier] <= time }
+    })
+    and every tier: Tier {
+      every each in track.on(tier) { micros[each.start] < micros[each.end] }
+    }
 }
 
 spec fn tier_under(parent: Place?) -> Tier? {
