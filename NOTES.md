@@ -18,6 +18,7 @@
 12. Naming another speaker's edge never changes that speaker's annotations.
 13. An import never passes over an imported speaker's unmeasured point without refusing or saying so.
 14. No edit squeezes an annotation to nothing, even at 0 or the latest time.
+15. A refused `add` only says that it would overlap an annotation when it must.
 
 ## Other rules
 - Children needn't fill their parent. What they leave is a pause.
@@ -37,6 +38,7 @@
 - A parent's label isn't compared with its children's, or changed when theirs are.
 - A refused move names each label that it would squeeze out, at either edge, if it pushed along the times that it passed.
 - An annotation that a file already has squeezed against 0 or the latest time doesn't stop other edits. It can be labeled, joined, moved or removed, but not split, divided or translated, since that would make another with no length.
+- An `add` that starts outside its parent is refused for that, even if it would overlap a sibling too. One that could overlap only one sibling, but might instead miss an unmeasured edge of its parent, names that sibling as one that it could overlap.
 - An `add` that would only squeeze others against 0 or the latest time says that it would leave no room for them, and names each.
 - A refusal names up to 50 labels, annotations, points or tiers, and counts the rest.
 - A label that's typed has to be UTF-8 with no control characters. One that another program saved with them is kept, and shown with escapes such as `\x09`. Direction marks and Unicode's line separators are allowed, and only a refusal escapes them.

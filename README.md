@@ -58,6 +58,8 @@ T is a time in seconds, or an *edge*: an annotation's address followed by `.star
 
 An edge may be any speaker's, or the edited annotation's own. It stands for the time that `show` lists for it before the edit, and the edit goes as if you'd typed that. It makes no link, so if the question's end moves later, the answer stays. An edge that's shown with `~` or `?` is refused, since an estimate is never saved as a measurement: measure it first with `move`. `--by` and `--pause` take only numbers.
 
+If an `add` is refused for an overlap, it names the first sibling that the measured times show it to overlap. If they single out none, it names the first and the last that it could overlap.
+
 Times run from 0 to 4294967.295. An edit is refused if it would leave an annotation no length at either limit, such as from `?` to 0.000. A file that already has one still opens, and moving that edge mends it.
 
 `--was` and `--tail` match as `find` does: it doesn't matter whether an accent is a separate character, but case does, and so does a missing or different accent. A split's halves keep the characters that were saved, and a new label is saved just as it's typed.
@@ -107,6 +109,7 @@ For every edit that succeeds, on any file that was accepted:
 It's also proved that:
 
 - `remove` is refused just when a label would be lost, and its refusal lists each such label, though the message stops at 50. `label` is refused, with the old label, whenever it would replace one that `--was` doesn't spell out, and never when `--was` does.
+- A refused `add` only says that it would overlap an annotation when it must, whatever times the unmeasured boundaries really have, to the microsecond. That it names the first such sibling, or else the first and last that it could overlap, is only tested.
 - The bytes of every interview are accepted again, and read back exactly the same. No two speakers in an interview have the same code.
 - Working out estimates never changes a measured time, and never counts an estimate as measured. Printing the `~` is only tested.
 

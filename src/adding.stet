@@ -4,6 +4,7 @@ part proofs/adding
 import ./boundaries { is_settled, pushed, settles_to }
 import ./labels { keeps_labels, labels_on, same_labels }
 import ./layers { in_order, is_layered, is_valid }
+import ./overlaps { is_in_the_way }
 import ./refusals { Refusal, name }
 import ./rows { Row, is_one_step, row_of, rows_on, splice_is_at, spliced, time_at }
 import ./times { Millis, adds_no_time }
@@ -23,13 +24,7 @@ pub fn add(track: Track, parent: Place?, start: Millis, end: Millis, label: Str)
   claim if succeeds { is_added(track, result, parent, start, end, label) }
 
   // It only says that it would overlap an annotation when it must.
-  claim if fails Refusal.overlaps(named) {
-    any place: Place {
-      place.index < track.on(place.tier).size
-        and named == name(track, place)
-        and must_overlap(track, track.at(place), start, end)
-    }
-  }
+  claim if fails Refusal.overlaps(named) { is_in_the_way(track, named, start, end) }
 
   if end <= start { fail Refusal.ends_too_soon }
 
@@ -44,7 +39,13 @@ pub fn add(track: Track, parent: Place?, start: Millis, end: Millis, label: Str)
   edited.on(tier).insert(index, Annotation { start: slot, end: slot + 1, label })
   spec unsettled = edited
   if boundaries.settle(edit edited) is some(clash) {
-    fail obstacle(track, parent, tier, if clash.second <= slot { index - 1 } else { index })
+    // It ran into its neighbor, unless it reached its parent's edge first.
+    neighbor = track.on(tier).get(if clash.second <= slot { index - 1 } else { index })
+    if parent is some(place) and not (neighbor is some(other) and track.at(place).contains(other)) {
+      fail Refusal.leaves_parent(name(track, place))
+    }
+
+    fail overlaps.explain(track, parent, start, end)
   }
 
   proof settling_keeps_the_rest(
@@ -88,28 +89,6 @@ pub spec fn is_added(
           and keeps_the_rest(before, after, tier, index, slot, start, end)
       }
   }
-}
-
-// Whenever the unmeasured boundaries really are, `other` shares some time with `start` to `end`.
-spec fn must_overlap(track: Track, other: Annotation, start: Millis, end: Millis) -> Bool {
-  every micros: List<Int> {
-    if could_be_true(track, micros) {
-      micros[other.start] < end * 1000 and start * 1000 < micros[other.end]
-    }
-  }
-}
-
-// `micros` gives each boundary a time in microseconds, which agrees with all that the track says.
-spec fn could_be_true(track: Track, micros: [Int]) -> Bool {
-  micros.size == track.boundaries.size
-    and (every at, time in micros {
-      0 <= time <= 4_294_967_295_000
-        and (if track.boundaries[at] is some(measured) { time == measured * 1000 })
-        and every earlier in 0..at { micros[earlier] <= time }
-    })
-    and every tier: Tier {
-      every each in track.on(tier) { micros[each.start] < micros[each.end] }
-    }
 }
 
 spec fn tier_under(parent: Place?) -> Tier? {
@@ -190,28 +169,17 @@ fn free_slot(track: Track, parent: Place?, tier: Tier, start: Millis, end: Milli
     if first > last { fail Refusal.leaves_parent(name(track, place)) }
   }
 
-  var free: Size? = none, sibling: Place? = none
+  var free: Size? = none
   for slot in first..=last {
-    if boundaries.covering(track, tier, slot) is some(place) {
-      sibling = place
-    } else if free is some(earlier) and not has_to_be_last {
+    if boundaries.covering(track, tier, slot) is not none { continue }
+    if free is some(earlier) and not has_to_be_last {
       if not has_to_be_first { fail refusals.order_unknown(track, start, earlier) }
     } else {
       free = slot
     }
   }
 
-  free else fail Refusal.overlaps(name(track, sibling else panic("a slot is free or covered")))
-}
-
-// A new annotation ran into its neighbor at `index`, unless it reached its parent's edge first.
-fn obstacle(track: Track, parent: Place?, tier: Tier, index: Int) -> Refusal {
-  if parent is some(place) {
-    is_sibling = track.on(tier).get(index) is some(other) and track.at(place).contains(other)
-    if not is_sibling { return :leaves_parent(name(track, place)) }
-  }
-
-  :overlaps(name(track, Place { tier, index }))
+  free else fail overlaps.explain(track, parent, start, end)
 }
 
 // Fills an empty parent with a part for each label. The boundaries between them have only an order.

@@ -9,7 +9,8 @@ import ./samples
 import ./tracks { Tier }
 
 fn any_time(edit rng: Rng, near: Millis?) -> Millis {
-  u32(if near is some(time) { max(Int(time) - 3, 0) + rng.below(9) } else { rng.below(50) })
+  time = near else return u32(rng.below(50))
+  u32((Int(time) - 3).clamp(0, order_model.latest - 8) + rng.below(9))
 }
 
 fn any_label(edit rng: Rng) -> Text {

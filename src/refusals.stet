@@ -20,6 +20,7 @@ pub type Refusal =
   | no_parts(Tier)
   | ends_too_soon
   | overlaps(Named)
+  | could_overlap(first: Named, last: Named)
   | leaves_parent(Named)
   | order_unknown(time: Millis, edge_name: Text, Named)
   | not_an_annotation
@@ -49,6 +50,10 @@ pub Refusal is Shown {
       :no_parts(tier) => "nothing goes inside a {tier.name}"
       :ends_too_soon => "an annotation has to end after it starts"
       :overlaps(other) => "it would overlap {other}"
+      :could_overlap(first, last) => {
+        others = if first == last { "{first}" } else { "anything from {first} to {last}" }
+        "there's no pause that it fits in, and it could overlap {others}"
+      }
       :leaves_parent(parent) => "it wouldn't be inside {parent}"
       :order_unknown(time, edge_name, owner) => {
         "it isn't known whether {seconds(time)} is before or after the {edge_name} of {owner}, "
