@@ -865,8 +865,8 @@ test "of two tiers with one name, one has to be renamed before it's skipped" wit
     stops(
       "fresh import twice",
       1,
-      `refused: tier "ANN - words": ANN already has a tier of that kind, `
-        + "and skipping this name leaves out every tier that has it, so one has to be renamed first",
+      `refused: tier "ANN - words": ANN already has a tier of that kind, and skipping this name `
+        + "leaves out every tier that has it, so one has to be renamed first",
     )
     prints("fresh import twice --skip 'ANN - words'", [])
   })
@@ -1033,6 +1033,21 @@ test "up to 50 ignored points are reported, and the rest are counted" with scena
     more = if count > 50 { "tiers: warning: and {count - 50} more\n" } else { "" }
     outcome = run_command("fresh import grid")
     expect outcome.exit_code == 0 and outcome.stderr == lines + more
+  })
+}
+
+test "an imported interview's unmeasured edges stop the same edits" with scenarios {
+  with_talk(() => {
+    write_estimates("ANN", [1600, 2200, 2503])
+    expect run_command("fresh import grid").stderr == ignored_line("ANN - unmeasured", 2503)
+    write_file("talk", read_file_bytes("fresh") else panic("it was made"))
+    prints("talk show INT:1", ["INT:1|utterance|?|0.900|so tell me"])
+    stops(
+      "talk split INT:1 --at 0 --tail 'tell me'",
+      1,
+      `refused: the split wouldn't be between the start and the end of INT:1 "so tell me"`,
+    )
+    stops("talk add ANN:1 um --start 1 --end 1.001", 1, `refused: it would overlap ANN:1.1 "the"`)
   })
 }
 

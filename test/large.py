@@ -53,13 +53,13 @@ def interview(count=UTTERANCES):
     return body + zlib.crc32(body).to_bytes(4, "big")
 
 
-def tiers(*arguments, code=0, piped=""):
+def tiers(*arguments, code=0, piped="", warns=False):
     began = time.monotonic()
     command = [os.environ["PROGRAM"], "large.tier", *arguments]
     run = subprocess.run(command, input=piped.encode(), capture_output=True)
     print(f"{time.monotonic() - began:.2f} s: {' '.join(arguments[:6])[:80]}")
     assert run.returncode == code, (arguments[:6], run.returncode, run.stderr)
-    return (run.stderr if code else run.stdout).decode()
+    return (run.stderr if code or warns else run.stdout).decode()
 
 
 original = interview()
@@ -75,6 +75,13 @@ assert found[-1] == "ANN\tcats\t~124998.700\t~124998.800\tANN:25000.10.2"
 refusal = tiers("move", "ANN:1", "--end", "999999", code=1)
 assert 'discard ANN:2 "cats and more cats"' in refusal and refusal.endswith(" 1299898 more\n")
 
+# So does one that squeezes everything against time 0, or that overlaps every utterance.
+tiers("move", "ANN:1", "--start", "none")
+refusal = tiers("move", "ANN:25000", "--end", "0", code=1)
+assert 'discard ANN:1 "cats and more cats"' in refusal and refusal.endswith(" 1299950 more\n")
+tiers("move", "ANN:1", "--start", "0")
+assert "would overlap ANN:2 " in tiers("add", "ANN", "", "--start", "4", "--end", "999999", code=1)
+
 # Each edit is undone by another, so the file ends as it began.
 tiers("split", "ANN:1", "--before", "5", "--tail", "more cats")
 tiers("join", "ANN:1")
@@ -83,6 +90,8 @@ tiers("move", "ANN:2", "--by", "-0.5")
 tiers("add", "ANN", "um", "--start", "4.2", "--end", "4.8")
 tiers("translate", "ANN:2", "")
 tiers("divide", "ANN:2", *[""] * 20_000)
+refusal = tiers("add", "ANN:2", "", "--start", "4.3", "--end", "4.4", code=1)
+assert refusal.endswith(" from ANN:2.1 (no label) to ANN:2.20000 (no label)\n")
 
 # A label about as long as an argument can be, saved with separate accents and typed without.
 tiers("label", "ANN:2", "e\u0301" * 40_000, "--was", "um")
@@ -116,6 +125,11 @@ grid = tiers("export")
 os.remove("large.tier")
 refusal = tiers("import", "/dev/stdin", "--skip", "ANN - words", code=1, piped=grid)
 assert refusal.count("\n") == 51 and refusal.endswith(" and 999950 more\n")
+
+# With no sounds, every point is at no boundary.
+warning = tiers("import", "/dev/stdin", "--skip", "ANN - sounds", piped=grid, warns=True)
+assert warning.count("\n") == 51 and warning.endswith(" and 749950 more\n")
+os.remove("large.tier")
 assert tiers("import", "/dev/stdin", piped=grid) == "ANN\t25000\t250000\t1000000\t25000\n"
 with open("large.tier", "rb") as file:
     assert file.read() == original
