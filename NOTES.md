@@ -1,7 +1,7 @@
 # Notes
 
 ## Open questions about the spec
-- Should naming an unmeasured edge, such as `ANN:1.2.start`, do anything but refuse? An edge stands for the time that `show` lists, but there that's an estimate (`~1.300`) or `?`, and saving it would break rule 3. So the edit is refused with 1 and the edge named, even if it's the speaker's own, or the very edge that's being moved. Typing `~1.300` exits with 2, but here the fault depends on the file and not on the command line.
+None.
 
 ## Rules that must always hold
 1. A sound stays inside its word, a word stays inside its utterance, and a translation stays with its utterance.
@@ -27,6 +27,7 @@
 - A measured time that's shifted by `--by` still counts as measured. An annotation with no measured time can't be shifted.
 - `move --by --alone` parts only measured edges. An unmeasured one stays shared with its neighbor, since parting them would record a pause that nobody measured.
 - An estimate never decides an edit. If the time for `add` or `split --at` could be on either side of an unmeasured boundary, and it matters which, the edit is refused. A side doesn't count if it's outside the parent or the annotation that's split, or if the new annotation couldn't fit there. For `add`, it still counts if only 0 or the latest time rules it out.
+- Naming any unmeasured edge is refused with 1 and the edge named, even if it's the speaker's own, or the very edge that's being moved. Typing an estimate such as `~1.300` exits with 2.
 - Edges are looked up before the edit's own address, and `--start` before `--end`. If several of those are at fault, only the first is named.
 - If a speaker's code starts with a dash, their edge is joined to its option, as in `--start=-A:1.end`.
 - An unmeasured boundary that an edit catches between two equal measured times can only be at that time, so it becomes one boundary with them.
@@ -59,7 +60,7 @@
 - Halves round toward the later time, so -0.0005 is 0.
 - The times of pauses, of whole tiers and of the grid only have to be numbers. Intervals may be listed in any order. A text of only spaces is a label.
 - Both annotations of an overlap are named. An annotation is named once, however many faults it has, and not for a fault of its parent.
-- Ignored points are reported once the file is saved, by speaker and then as their tier lists them. An import that fails reports none.
+- Ignored points are reported once the file is saved, by speaker and then as their tier lists them. An import that fails reports none, and one whose standard error can't be written still succeeds.
 - An interval tier counts as imported even if it has only pauses, and its speaker's points are then reported as ignored.
 - A point with a wrong mark is refused even if it's at no boundary.
 - A tier of utterances that has only pauses counts as no utterances. Runs of words go by the grid's times, even at an unmeasured boundary, and a translation may hang from such a run.
