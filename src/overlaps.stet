@@ -86,7 +86,7 @@ pub spec fn is_in_the_way(track: Track, named: Named, start: Millis, end: Millis
   }
 }
 
-// Whenever the unmeasured boundaries really are, `other` shares some time with `start` to `end`.
+// Wherever the unmeasured boundaries really are, `other` shares some time with `start` to `end`.
 spec fn must_overlap(track: Track, other: Annotation, start: Millis, end: Millis) -> Bool {
   every micros: List<Int> {
     if could_be_true(track, micros) {
