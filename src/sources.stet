@@ -47,6 +47,15 @@ pub spec fn is_selected(grid: [GridTier], selection: Selection, selected: [Sourc
     }
 }
 
+// A speaker's points are imported just when some of their interval tiers are.
+spec fn points_follow_intervals(grid: [GridTier], selection: Selection) -> Bool {
+  every tier in grid {
+    if tier.points().size > 0 and role_of(tier, selection.speaker) is some(role) {
+      selection.skip.has(tier.name) != has_intervals(grid, selection, role.speaker)
+    }
+  }
+}
+
 spec fn has_intervals(grid: [GridTier], selection: Selection, speaker: Str) -> Bool {
   any tier in grid {
     tier.items is :intervals(_)
@@ -58,15 +67,7 @@ spec fn has_intervals(grid: [GridTier], selection: Selection, speaker: Str) -> B
 
 pub fn select(grid: [GridTier], selection: Selection) -> List<Source> {
   claim if succeeds { is_selected(grid, selection, result) }
-
-  // A speaker's points are imported just when some of their interval tiers are.
-  claim if succeeds {
-    every tier in grid {
-      if tier.points().size > 0 and role_of(tier, selection.speaker) is some(role) {
-        selection.skip.has(tier.name) != has_intervals(grid, selection, role.speaker)
-      }
-    }
-  }
+  claim if succeeds { points_follow_intervals(grid, selection) }
 
   var found = List<Source>(), taken = Set<Role>(), problems = List<Text>()
   for name in selection.skip {
@@ -86,23 +87,44 @@ pub fn select(grid: [GridTier], selection: Selection) -> List<Source> {
     }
   }
 
-  imported =
-    Set.of(found.filter(source => source.role.kind is not none).map(source => source.role.speaker))
-  for tier in grid {
-    if tier.points().is_empty() { continue }
-    speaker = role_of(tier, selection.speaker)?.speaker else continue
-    is_skipped = selection.skip.has(tier.name)
-    if is_skipped == imported.has(speaker) {
-      problems.push("tier \"{tier.name}\": {parted_points(speaker, is_skipped)}")
-    }
-  }
-
+  problems.append(parted_points(grid, selection))
   if not problems.is_empty() { fail Problems { all: problems } }
   found
 }
 
 // Without its point, an estimate would be imported as a measurement.
-fn parted_points(speaker: Str, is_skipped: Bool) -> Text {
+fn parted_points(grid: [GridTier], selection: Selection) -> List<Text> {
+  claim result.is_empty() == points_follow_intervals(grid, selection)
+
+  imported = speakers_with_intervals(grid, selection)
+  var problems = List<Text>()
+  for tier in grid {
+    if tier.points().is_empty() { continue }
+    speaker = role_of(tier, selection.speaker)?.speaker else continue
+    is_skipped = selection.skip.has(tier.name)
+    if is_skipped == imported.has(speaker) {
+      problems.push("tier \"{tier.name}\": {point_objection(speaker, is_skipped)}")
+    }
+  }
+
+  problems
+}
+
+fn speakers_with_intervals(grid: [GridTier], selection: Selection) -> Set<Text> {
+  claim every speaker: Text {
+    result.has(speaker) == has_intervals(grid, selection, speaker)
+  }
+
+  var found = Set<Text>()
+  for tier in grid {
+    if tier.items is :points(_) or selection.skip.has(tier.name) { continue }
+    if role_of(tier, selection.speaker) is some(role) { found.add(role.speaker) }
+  }
+
+  found
+}
+
+fn point_objection(speaker: Str, is_skipped: Bool) -> Text {
   if is_skipped {
     "skipping its points would save {speaker}'s estimates as measured, "
       + "so import it, or skip all of {speaker}'s tiers"
