@@ -14,27 +14,81 @@ import ./samples { ann, span }
 import ./times
 import ./tracks
 
+// ## Machines to start from
+
+pub fn with_no_files(scene: fn()) { scenarios.run(main, autostart: false, scene) }
+
 // Runs a test's commands on a machine where the file `talk` has the sample track, and a speaker BO
 // who has said nothing.
-fn with_talk(scene: fn()) {
-  scenarios.run(main, autostart: false, () => {
+pub fn with_talk(scene: fn()) {
+  with_no_files(() => {
     write_file("talk", samples.file_of([ann(), tracks.Track { speaker: "BO" }]))
     scene()
   })
 }
 
+// Runs a test's commands on a machine where `talk` has ANN:1 "the cat sat" from 1 to 2.8 seconds,
+// and then these edits.
+pub fn with_cat(edit_lines: [Str], scene: fn()) {
+  with_no_files(() => {
+    prints("talk new ANN", [])
+    prints("talk add ANN 'the cat sat' --start 1 --end 2.8", [
+      "ANN:1|utterance|1.000|2.800|the cat sat",
+    ])
+    for line in edit_lines { expect run_command("talk {line}").exit_code == 0 }
+    scene()
+  })
+}
+
+// As `with_talk`, and with the grids `aligned`, `short` and `cut`.
+pub fn with_grids(scene: fn()) {
+  with_talk(() => {
+    write_file("aligned", grid_samples.aligned)
+    write_file("short", grid_samples.short)
+    write_file("cut", grid_samples.cut)
+    scene()
+  })
+}
+
+// ## Running commands
+
 // Expects success and these lines, which have | for each tab.
-fn prints(arguments: Str, lines: [Str]) {
+pub fn prints(arguments: Str, lines: [Str]) {
   stdout = lines.map(line => "{line.replace("|", "\t")}\n").join("")
   expect run_command(arguments) == CommandResult { stdout }
 }
 
 // Expects this failure, and that `talk` is untouched.
-fn stops(arguments: Str, exit_code: u8, message: Str) {
+pub fn stops(arguments: Str, exit_code: u8, message: Str) {
   before = read_file_bytes("talk")
   expect run_command(arguments) == CommandResult { exit_code, stderr: "tiers: {message}\n" }
   expect read_file_bytes("talk") == before
 }
+
+pub fn file_names() -> List<Text> { main_host().edit_disk(disk => disk.files.keys().sorted()) }
+
+pub fn set_mode(path: Path, mode: Int) {
+  main_host().run_function(() => file_details.chmod(path, mode))
+}
+
+// ## TextGrids
+
+// The start of a grid in the short form, up to its count of tiers.
+pub const grid_header = `File type = "ooTextFile" Object class = "TextGrid" 0 1 <exists>`
+
+// Each makes the file `second`, from a source whose name takes the place of the _.
+pub const conversions: List<(Text, Text)> = [
+  ("second import _", "aligned"),
+  ("_ export --out second", "talk"),
+]
+
+// The warning for a point that an import ignores.
+pub fn ignored_line(tier: Str, millis: Int) -> Text {
+  "tiers: warning: tier \"{tier}\" at {times.seconds(millis)}: "
+    + "the point is at no boundary, so it was ignored\n"
+}
+
+// ## Files and edits
 
 test "a new file has its speakers, and can be given more" with scenarios {
   with_talk(() => {
@@ -313,19 +367,6 @@ test "an add that may only miss its parent isn't said to overlap the one sibling
 
 // ## The first and last times
 
-// Runs a test's commands on a machine where `talk` has ANN:1 "the cat sat" from 1 to 2.8 seconds,
-// and then these edits.
-fn with_cat(edit_lines: [Str], scene: fn()) {
-  scenarios.run(main, autostart: false, () => {
-    prints("talk new ANN", [])
-    prints("talk add ANN 'the cat sat' --start 1 --end 2.8", [
-      "ANN:1|utterance|1.000|2.800|the cat sat",
-    ])
-    for line in edit_lines { expect run_command("talk {line}").exit_code == 0 }
-    scene()
-  })
-}
-
 const latest = "4294967.295"
 const cat_is_lost = `refused: it would discard ANN:1 "the cat sat"`
 
@@ -404,7 +445,7 @@ test "a file that's already squeezed opens, and is mended one edge at a time" wi
 // ## Naming an edge
 
 test "one speaker is lined up with another by naming edges" with scenarios {
-  scenarios.run(main, autostart: false, () => {
+  with_no_files(() => {
     write_file(
       "grid",
       """
@@ -577,8 +618,6 @@ test "naming an edge does what retyping its time from show does, unless that's n
 
 // ## Where an edit is saved
 
-fn file_names() -> List<Text> { main_host().edit_disk(disk => disk.files.keys().sorted()) }
-
 // One of each, for when ANN:2.1 has no label.
 const edit_commands: List<Text> = [
   "speaker CY",
@@ -683,10 +722,6 @@ test "a typed label is saved in the interview, or else the command is refused" (
 
 // ## Who can read a copy
 
-fn set_mode(path: Path, mode: Int) {
-  main_host().run_function(() => file_details.chmod(path, mode))
-}
-
 fn mode_of(path: Path) -> Int? {
   main_host().run_function(() => file_details.metadata(path, follow: false)?.mode)
 }
@@ -779,23 +814,11 @@ test "a folder that can't be looked into is taken to be private" with scenarios 
 
 // ## TextGrids
 
-// As `with_talk`, and with the grids `aligned`, `short` and `cut`.
-fn with_grids(scene: fn()) {
-  with_talk(() => {
-    write_file("aligned", grid_samples.aligned)
-    write_file("short", grid_samples.short)
-    write_file("cut", grid_samples.cut)
-    scene()
-  })
-}
-
 // Makes `fresh` from the grid `short`, one of whose points is at no boundary.
 fn import_short() {
   expect run_command("fresh import short --speaker ANN --skip style")
     == CommandResult { stdout: "ANN\t1\t2\t2\t1\n", stderr: ignored_line("unmeasured", 1500) }
 }
-
-const grid_header = `File type = "ooTextFile" Object class = "TextGrid" 0 1 <exists>`
 
 test "an aligner's words and phones are imported, and given utterances" with scenarios {
   with_grids(() => {
@@ -922,12 +945,6 @@ test "a refused export writes nothing" with scenarios {
   })
 }
 
-// Each makes the file `second`, from a source whose name takes the place of the _.
-const conversions: List<(Text, Text)> = [
-  ("second import _", "aligned"),
-  ("_ export --out second", "talk"),
-]
-
 test "an import or an export is as private as its source, and the source's folder" with scenarios {
   (command, source) = each(conversions)
   (mode, folder_mode) = (each(0o644, 0o640, 0o604, 0o600), each(0o755, 0o700))
@@ -1005,11 +1022,6 @@ test "points are skipped only along with their speaker's interval tiers" with sc
     write_estimates("ANN", [])
     prints("second import grid {marks}", ["ANN|1|3|0|0", "INT|1|0|0|0"])
   })
-}
-
-fn ignored_line(tier: Str, millis: Int) -> Text {
-  "tiers: warning: tier \"{tier}\" at {times.seconds(millis)}: "
-    + "the point is at no boundary, so it was ignored\n"
 }
 
 test "a point that's off its boundary is reported, and the boundary is measured" with scenarios {
@@ -1091,7 +1103,7 @@ test "each point of an imported speaker is used, reported or refused" (seed: u64
     }
   }
 
-  scenarios.run(main, autostart: false, () => {
+  with_no_files(() => {
     write_file("grid", grid_text.encode(grid, 6))
     skips = skipped.map(name => "--skip '{name}'").join(" ")
     outcome = run_command("fresh import grid --speaker B {skips}")
