@@ -618,7 +618,15 @@ test "naming an edge does what retyping its time from show does, unless that's n
 
 // ## Where an edit is saved
 
-// One of each, for when ANN:2.1 has no label.
+// As `with_talk`, but ANN:2.1 has no label, so that it can be removed.
+fn with_unlabeled_word(scene: fn()) {
+  with_talk(() => {
+    prints("talk label ANN:2.1 '' --was sat", ["ANN:2.1|word|3.000|3.400|"])
+    scene()
+  })
+}
+
+// One of each, all of which succeed in `with_unlabeled_word`.
 const edit_commands: List<Text> = [
   "speaker CY",
   "add BO um --start 0 --end 1",
@@ -637,8 +645,7 @@ const edit_commands: List<Text> = [
 
 test "with --out, each edit leaves the original and saves the same result" with scenarios {
   command = each(edit_commands)
-  with_talk(() => {
-    prints("talk label ANN:2.1 '' --was sat", ["ANN:2.1|word|3.000|3.400|"])
+  with_unlabeled_word(() => {
     before = read_file_bytes("talk")
     outcome = run_command("talk {command} --out second")
     expect outcome.exit_code == 0 and read_file_bytes("talk") == before
@@ -651,8 +658,7 @@ test "with --out, each edit leaves the original and saves the same result" with 
 test "an edit that names a copy leaves the original, wherever -- and --out are" with scenarios {
   words = each(edit_commands).words().list()
   out = each("--out second", "--out=second")
-  with_talk(() => {
-    prints("talk label ANN:2.1 '' --was sat", ["ANN:2.1|word|3.000|3.400|"])
+  with_unlabeled_word(() => {
     before = read_file_bytes("talk")
     for out_at in 0..=words.size {
       for dashes_at in 0..=words.size + 1 {
@@ -670,8 +676,7 @@ test "an edit that names a copy leaves the original, wherever -- and --out are" 
 
 test "no edit takes a dash and a letter for an option, apart from -h" with scenarios {
   command = each(edit_commands)
-  with_talk(() => {
-    prints("talk label ANN:2.1 '' --was sat", ["ANN:2.1|word|3.000|3.400|"])
+  with_unlabeled_word(() => {
     before = read_file_bytes("talk")
     for letter in "abcdefgijklmnopqrstuvwxyz".chars {
       for rest in ["", " second"] {
@@ -749,23 +754,6 @@ test "only a copy of what everyone may read is made like any new file" with scen
   })
 }
 
-test "nobody else can read a private copy while it's being written" with scenarios {
-  operation = each(1..=40)
-  with_talk(() => {
-    set_mode("talk", 0o600)
-    (outcome, modes) = sim.pause_at_file_operation(
-      operation,
-      1m,
-      () => run_command("talk speaker CY --out second"),
-      _ => file_names().map(name => mode_of("./{name}")),
-    )
-
-    expect outcome.exit_code == 0
-    if modes is some(seen) { expect seen.all(mode => mode == 0o600) }
-    if operation == 40 { expect modes is none }  // So no operation was left out.
-  })
-}
-
 // The group's permissions are 3 bits up from those of everyone else.
 fn can_read(shift: Int, path: Str) -> Bool {
   names = path.split('/').list()
@@ -812,7 +800,38 @@ test "a folder that can't be looked into is taken to be private" with scenarios 
   })
 }
 
-// ## TextGrids
+test "an import or an export is as private as its source, and the source's folder" with scenarios {
+  (command, source) = each(conversions)
+  (mode, folder_mode) = (each(0o644, 0o640, 0o604, 0o600), each(0o755, 0o700))
+  with_grids(() => {
+    write_file("a/source", read_file_bytes(source) else panic("it exists"))
+    set_mode("a/source", mode)
+    set_mode("a", folder_mode)
+    expect run_command(command.replace("_", "a/source")).exit_code == 0
+    expect mode_of("second") == if mode == 0o644 and folder_mode == 0o755 { 0o644 } else { 0o600 }
+  })
+}
+
+test "nobody else can read a private copy, import or export while it's being written"
+    with scenarios {
+  (command, source) = each(conversions + [("_ speaker CY --out second", "talk")])
+  operation = each(1..=40)
+  with_grids(() => {
+    for name in file_names() { set_mode("./{name}", 0o600) }
+    (outcome, modes) = sim.pause_at_file_operation(
+      operation,
+      1m,
+      () => run_command(command.replace("_", source)),
+      _ => file_names().map(name => mode_of("./{name}")),
+    )
+
+    expect outcome.exit_code == 0
+    if modes is some(seen) { expect seen.all(mode => mode == 0o600) }
+    if operation == 40 { expect modes is none }  // So no operation was left out.
+  })
+}
+
+// ## Importing and exporting
 
 // Makes `fresh` from the grid `short`, one of whose points is at no boundary.
 fn import_short() {
@@ -942,36 +961,6 @@ test "a refused export writes nothing" with scenarios {
       `refused: ANN:2.t "<none>": that label would be imported as no label`,
     )
     expect file_names() == ["talk"]
-  })
-}
-
-test "an import or an export is as private as its source, and the source's folder" with scenarios {
-  (command, source) = each(conversions)
-  (mode, folder_mode) = (each(0o644, 0o640, 0o604, 0o600), each(0o755, 0o700))
-  with_grids(() => {
-    write_file("a/source", read_file_bytes(source) else panic("it exists"))
-    set_mode("a/source", mode)
-    set_mode("a", folder_mode)
-    expect run_command(command.replace("_", "a/source")).exit_code == 0
-    expect mode_of("second") == if mode == 0o644 and folder_mode == 0o755 { 0o644 } else { 0o600 }
-  })
-}
-
-test "nobody else can read a private import or export while it's being written" with scenarios {
-  (command, source) = each(conversions)
-  operation = each(1..=40)
-  with_grids(() => {
-    for name in file_names() { set_mode("./{name}", 0o600) }
-    (outcome, modes) = sim.pause_at_file_operation(
-      operation,
-      1m,
-      () => run_command(command.replace("_", source)),
-      _ => file_names().map(name => mode_of("./{name}")),
-    )
-
-    expect outcome.exit_code == 0
-    if modes is some(seen) { expect seen.all(mode => mode == 0o600) }
-    if operation == 40 { expect modes is none }  // So no operation was left out.
   })
 }
 
