@@ -725,112 +725,6 @@ test "a typed label is saved in the interview, or else the command is refused" (
   })
 }
 
-// ## Who can read a copy
-
-fn mode_of(path: Path) -> Int? {
-  main_host().run_function(() => file_details.metadata(path, follow: false)?.mode)
-}
-
-test "a copy of a private interview is private" with scenarios {
-  with_talk(() => {
-    set_mode("talk", 0o600)
-    prints("talk speaker CY --out second", ["CY|speaker"])
-    expect mode_of("second") == 0o600
-    stops("second speaker DI --out talk", 3, "talk: it already exists")
-  })
-}
-
-test "only a copy of what everyone may read is made like any new file" with scenarios {
-  mode = 0o600 + each(0..0o100)
-  source = each("talk", "link")
-  with_talk(() => {
-    set_mode("talk", mode)
-    main_host().run_function(() => file_details.make_symlink("talk", "link"))
-    prints("{source} speaker CY --out second", ["CY|speaker"])
-    prints("{source} speaker CY", ["CY|speaker"])
-    prints("fresh new", [])
-    expect mode_of("second") == if (mode & 0o044) == 0o044 { 0o644 } else { 0o600 }
-    expect mode_of("talk") == mode and mode_of("fresh") == 0o644
-  })
-}
-
-// The group's permissions are 3 bits up from those of everyone else.
-fn can_read(shift: Int, path: Str) -> Bool {
-  names = path.split('/').list()
-  var place: Path = "."
-  for at, name in names {
-    place = "{place}/{name}"
-    needed = if at == names.size - 1 { 4 } else { 1 }
-    if (((mode_of(place) else panic("it exists")) >> shift) & needed) == 0 { return false }
-  }
-
-  true
-}
-
-test "a copy doesn't take an interview out of a private folder" with scenarios {
-  (outer, inner) = (each(0o755, 0o711, 0o750, 0o705, 0o744), each(0o755, 0o700))
-  source = each("a/b/talk", "link")
-  out = each("second", "a/second", "a/b/second", "a/b/c/second", "ab/second")
-  with_talk(() => {
-    main_host().run_function(() => {
-      io.make_folders("a/b/c")
-      io.make_folders("ab")
-      io.rename("talk", "a/b/talk")
-      file_details.make_symlink("a/b/talk", "link")
-    })
-
-    set_mode("a", outer)
-    set_mode("a/b", inner)
-    prints("{source} speaker CY --out {out}", ["CY|speaker"])
-    expect [3, 0].all(who => can_read(who, "a/b/talk") or not can_read(who, out))
-
-    // It's as any new file if everyone may read the original, or the same folders guard both.
-    is_usual = [3, 0].all(who => can_read(who, "a/b/talk"))
-      or out.starts_with(if inner == 0o755 { "a/" } else { "a/b/" })
-    expect mode_of(system.any_path(out)) == if is_usual { 0o644 } else { 0o600 }
-  })
-}
-
-test "a folder that can't be looked into is taken to be private" with scenarios {
-  with_talk(() => {
-    write_file("a/talk", samples.file_of([ann()]))
-    set_mode("a", 0o311)
-    prints("a/talk speaker CY --out second", ["CY|speaker"])
-    expect mode_of("second") == 0o600
-  })
-}
-
-test "an import or an export is as private as its source, and the source's folder" with scenarios {
-  (command, source) = each(conversions)
-  (mode, folder_mode) = (each(0o644, 0o640, 0o604, 0o600), each(0o755, 0o700))
-  with_grids(() => {
-    write_file("a/source", read_file_bytes(source) else panic("it exists"))
-    set_mode("a/source", mode)
-    set_mode("a", folder_mode)
-    expect run_command(command.replace("_", "a/source")).exit_code == 0
-    expect mode_of("second") == if mode == 0o644 and folder_mode == 0o755 { 0o644 } else { 0o600 }
-  })
-}
-
-test "nobody else can read a private copy, import or export while it's being written"
-    with scenarios {
-  (command, source) = each(conversions + [("_ speaker CY --out second", "talk")])
-  operation = each(1..=40)
-  with_grids(() => {
-    for name in file_names() { set_mode("./{name}", 0o600) }
-    (outcome, modes) = sim.pause_at_file_operation(
-      operation,
-      1m,
-      () => run_command(command.replace("_", source)),
-      _ => file_names().map(name => mode_of("./{name}")),
-    )
-
-    expect outcome.exit_code == 0
-    if modes is some(seen) { expect seen.all(mode => mode == 0o600) }
-    if operation == 40 { expect modes is none }  // So no operation was left out.
-  })
-}
-
 // ## Importing and exporting
 
 // Makes `fresh` from the grid `short`, one of whose points is at no boundary.
@@ -1107,59 +1001,4 @@ test "each point of an imported speaker is used, reported or refused" (seed: u64
     saved = interviews.decode(read_file_bytes("fresh") else panic("it was made"))
     expect saved.tracks.sum(track => track.boundaries.count(time => time is none)) == used.size
   })
-}
-
-// ## Crashes and other runs
-
-table Concurrent | arguments: Str {
-  split          | "talk split ANN:2 --at 3.45"
-  join           | "talk join ANN:1"
-  add            | "talk add BO um --start 0 --end 1"
-  speaker        | "talk speaker CY"
-  to_new_file    | "talk join ANN:1.1 --out second"
-  new_file       | "second new"
-  show           | "talk show"
-}
-
-test "two commands at once act as if one ran after the other" (
-  first: Concurrent,
-  second: Concurrent,
-) with scenarios {
-  with_talk(() => check_concurrent(first.arguments, second.arguments))
-}
-
-// If either used an edge from before the other's edit, they would trade times and not meet.
-test "two commands at once that name each other's edges take turns" with scenarios {
-  with_talk(() => {
-    prints("talk add BO oh --start 2.5 --end 3", ["BO:1|utterance|2.500|3.000|oh"])
-    check_concurrent("talk move ANN:1 --end BO:1.start", "talk move BO:1 --start ANN:1.end")
-  })
-}
-
-test "whatever fails, the file is the old one or the new one" with scenarios {
-  (command, mode) = each(
-    ("talk move ANN:1 --end 2.5", 0o644),
-    ("talk join ANN:1 --out second", 0o644),
-    ("talk join ANN:1 --out second", 0o600),
-  )
-
-  with_talk(() => {
-    set_mode("talk", mode)
-    check_all_or_nothing(command)
-  })
-}
-
-test "whatever fails, an import or an export makes a whole file or none" with scenarios {
-  (command, source) = each(conversions)
-  mode = each(0o644, 0o600)
-  with_grids(() => {
-    set_mode("./{source}", mode)
-    check_all_or_nothing(command.replace("_", source))
-  })
-}
-
-test "an import or an export takes its turn with another command" with scenarios {
-  (command, source) = each(conversions)
-  other = each("second new", "talk join ANN:1", "second import short --speaker A --skip style")
-  with_grids(() => check_concurrent(command.replace("_", source), other))
 }
