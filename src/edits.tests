@@ -3,8 +3,8 @@ import random { Rng }
 import unicode
 import ./layers
 import ./listing
-import ./model { Item }
-import ./order_model { Draft }
+import ./model { item_in_millis, items_in_millis }
+import ./order_model { Timeline }
 import ./samples
 import ./tracks { Tier }
 
@@ -68,7 +68,7 @@ fn starting_track(edit rng: Rng) -> Track {
   for (parents, length) in [(Tier.utterance, 8), (Tier.word, 2)] {
     for index in 0..track.on(parents).size {
       parent = Place { tier: parents, index }
-      span = item_at(track, parent)
+      span = item_in_millis(track, parent)
       for start in span.start..span.end by length {
         if rng.below(6) == 0 { continue }
         track = apply(track, parent, stretch(edit rng, start, min(length, span.end - start)))
@@ -85,34 +85,24 @@ fn stretch(edit rng: Rng, start: Int, length: Int) -> Edit {
   :add(u32(start), u32(start + length - pause), any_label(edit rng))
 }
 
-fn item_at(track: Track, place: Place) -> Item {
-  each = track.at(place)
-  start = track.boundaries[each.start] else panic("it's measured")
-  end = track.boundaries[each.end] else panic("it's measured")
-  Item { tier: place.tier, start, end, label: each.label }
-}
-
-fn items_of(track: Track) -> List<Item> {
-  Tier.all.flat_map(tier => List.filled_by(track.on(tier).size, index => item_at(track, Place {
-    tier,
-    index,
-  })))
-}
-
 test "with measured times, the same edits are made and refused as in the model" (seed: u64) {
   var rng = random.new(seed)
   var track = starting_track(edit rng)
   for _ in 0..150 {
     target = any_target(edit rng, track)
     change = measured_edit(edit rng, track, target)
-    expected = model.edited(items_of(track), target.map(place => item_at(track, place)), change)
+    expected = model.edited(
+      items_in_millis(track),
+      target.map(place => item_in_millis(track, place)),
+      change,
+    )
     track = apply(track, target, change) catch _ {
       expect expected is none
       continue
     }
 
     expect layers.flaw(track) is none
-    expect items_of(track) == expected?.sorted_by(item => (Int(item.tier), item.start))
+    expect items_in_millis(track) == expected?.sorted_by(item => (Int(item.tier), item.start))
   }
 }
 
@@ -220,11 +210,11 @@ fn nearby_edit(edit rng: Rng, track: Track, target: Place?) -> Edit {
 
 // Makes an edit if it's allowed, and expects the model to do just the same.
 fn check_against_model(edit track: Track, target: Place?, change: Edit) {
-  item = target.map(place => order_model.item_at(track, place))
-  draft = order_model.draft_of(track)
-  expected = order_model.edited(draft, item, change) catch refused {
+  item = target.map(place => order_model.item_in_points(track, place))
+  timeline = order_model.timeline_of(track)
+  expected = order_model.edited(timeline, item, change) catch refused {
     message = samples.refusal(() => apply(track, target, change))
-    check_wording(message, draft, change, refused.at_stake)
+    check_wording(message, timeline, change, refused.at_stake)
     return
   }
 
@@ -233,8 +223,8 @@ fn check_against_model(edit track: Track, target: Place?, change: Edit) {
 }
 
 // A refusal names just the labels that are at stake, and whatever else it names is really there.
-fn check_wording(message: Str, draft: Draft, change: Edit, at_stake: [Size]) {
-  names = draft.items.map(item => draft.name("A", item))
+fn check_wording(message: Str, timeline: Timeline, change: Edit, at_stake: [Size]) {
+  names = timeline.items.map(item => timeline.name("A", item))
   lost = at_stake.map(at => names[at])
   if lost.is_empty() {
     expect message != "not refused" and not message.contains("discard")
@@ -376,13 +366,13 @@ test "each address finds its annotation, and the listings have each one once" (s
     track = apply(track, target, nearby_edit(edit rng, track, target)) catch _ { continue }
   }
 
-  draft = order_model.draft_of(track)
+  timeline = order_model.timeline_of(track)
   readings = times.readings(track.boundaries)
   var lines: List<Text> = ["A\tspeaker"], occurrences = ""
-  for item in draft.items {
-    path = draft.path_to(item)
+  for item in timeline.items {
+    path = timeline.path_to(item)
     place = samples.place(track, path)
-    expect order_model.item_at(track, place) == item
+    expect order_model.item_in_points(track, place) == item
 
     when = "{readings[track.at(place).start]}\t{readings[track.at(place).end]}"
     lines.push("A:{path}\t{item.tier.name}\t{when}\t{item.label}")

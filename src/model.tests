@@ -3,9 +3,22 @@
 import unicode
 import ./edits { Edit }
 import ./moving { Edge }
-import ./tracks { Tier }
+import ./tracks { Place, Tier, Track }
 
 pub data Item { tier: Tier, start: Int, end: Int, label: Text }
+
+pub fn item_in_millis(track: Track, place: Place) -> Item {
+  each = track.at(place)
+  start = track.boundaries[each.start] else panic("it's measured")
+  end = track.boundaries[each.end] else panic("it's measured")
+  Item { tier: place.tier, start, end, label: each.label }
+}
+
+pub fn items_in_millis(track: Track) -> List<Item> {
+  Tier.all.flat_map(tier => {
+    List.filled_by(track.on(tier).size, index => item_in_millis(track, Place { tier, index }))
+  })
+}
 
 pub fn is_within(inner: Item, outer: Item) -> Bool {
   outer.start <= inner.start and inner.end <= outer.end
