@@ -9,8 +9,8 @@ pub type Seconds = Decimal(3)
 pub type Pause = Seconds where it.units > 0, "must be above 0"
 
 const time_rule: Text = "an edge, such as INT:2.end or ANN:3.2.start, or a measured time in "
-  + "seconds, such as 1.25, from 0 to 4294967.295 and with at most three decimals (~ marks an "
-  + "estimate, which isn't one)"
+  + "seconds, such as 1.25, from 0 to {seconds(times.latest)} and with at most three decimals "
+  + "(~ marks an estimate, which isn't one)"
 
 // A time that the user has measured, or the edge that has it. An estimate is shown with a ~, so it
 // isn't read as one.

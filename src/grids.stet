@@ -23,7 +23,7 @@ pub fn Time.rank(self) -> Int {
   match self {
     :too_early(_) => -1
     :at(millis) => millis
-    :too_late(_) => Int(u32.max_value()) + 1
+    :too_late(_) => Int(times.latest) + 1
   }
 }
 

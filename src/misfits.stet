@@ -27,7 +27,7 @@ pub fn describe(source: GridTier, kind: Tier?, draft: Draft) -> List<Text> {
 
 fn fault(each: Interval, tier: Tier, overlaps: Bool, strays: Bool) -> Text? {
   if each.start is not :at(_) or each.end is not :at(_) {
-    return "has a time before 0 or after {times.seconds(u32.max_value())}"
+    return "has a time before 0 or after {times.seconds(times.latest)}"
   }
 
   if not has_length(each) { return "has no length" }

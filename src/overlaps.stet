@@ -63,7 +63,7 @@ fn last_before(track: Track, time: Millis) -> Int {
     }
   }
 
-  if time == u32.max_value() { return track.boundaries.size }
+  if time == times.latest { return track.boundaries.size }
   (first, last) = boundaries.slots_for(track, time - 1)
   if last == track.boundaries.size or track.boundaries[last] != time { return first - 1 }
 

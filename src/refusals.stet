@@ -79,7 +79,7 @@ pub Refusal is Shown {
       :nothing_measured(target) =>
         "{target} has no measured time to move, and an estimate isn't one"
       :unmeasured_edge(edge) => "{edge} has no measured time, and an estimate isn't one"
-      :out_of_range => "it would put a time before 0 or after {seconds(u32.max_value())}"
+      :out_of_range => "it would put a time before 0 or after {seconds(times.latest)}"
       :no_room(squeezed) => "it would leave no room for {listed(squeezed)}"
       :no_length(target) => "{target} has no length, so move its edge first"
       :would_overlap(first, second) => "{first} would overlap {second}"

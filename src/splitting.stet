@@ -347,7 +347,7 @@ fn find_or_make_boundary(edit track: Track, target: Place, cut: Cut) -> Size {
   end = track.at(target).end
   match cut {
     :at(time) => {
-      if not 0 < time < u32.max_value() { fail Refusal.cut_outside(name(track, target)) }
+      if not 0 < time < times.latest { fail Refusal.cut_outside(name(track, target)) }
       if track.boundaries.find(time) is some(existing) { return existing }
 
       (first, last) = boundaries.slots_for(track, time)

@@ -2,6 +2,7 @@
 //
 // A file may already have some. They don't stop an edit, so that they can be mended one by one.
 import ./layers { has_room, is_layered }
+import ./times
 import ./tracks { Place, Tier, Track }
 
 // How many of a tier's first annotations end by 0, and of its last start at the latest time.
@@ -9,7 +10,7 @@ data Squeezed { leading: Int, trailing: Int }
 
 fn squeezed(track: Track) -> List<Squeezed> {
   zero_at = track.boundaries.find_last_where(time => time == 0) else -1
-  latest_at = track.boundaries.find(u32.max_value()) else track.boundaries.size
+  latest_at = track.boundaries.find(times.latest) else track.boundaries.size
   track.tiers.map(tier => Squeezed {
     leading: tier.partition_point(each => each.end <= zero_at),
     trailing: tier.size - tier.partition_point(each => each.start < latest_at),

@@ -3,6 +3,10 @@
 // A measured time, in milliseconds from the start of the recording.
 pub type Millis = u32
 
+// The latest time that a file can hold, which is about 49 days. Claims and models spell the number
+// out for themselves, so that they don't share a slip in it.
+pub const latest: Millis = u32.max_value()
+
 // What can be said of when a boundary is. This is only for showing: no edit takes one, and no file
 // holds one.
 pub type Reading = measured(Millis) | estimated(Int) | unknown
