@@ -3,10 +3,11 @@ part proofs/adding
 
 import ./boundaries { is_settled, pushed, settles_to }
 import ./labels { keeps_labels, labels_on, same_labels }
-import ./layers { in_order, is_layered, is_valid }
+import ./layers { has_room, in_order, is_layered, is_valid }
 import ./overlaps { is_in_the_way }
 import ./refusals { Refusal, name }
 import ./rows { Row, is_one_step, row_of, rows_on, splice_is_at, spliced, time_at }
+import ./squeezing
 import ./times { Millis, adds_no_time }
 import ./tracks { Annotation, Place, Tier, Track, is_in_use, touches }
 
@@ -16,6 +17,7 @@ fn parts_tier(parent: Place) -> Tier { parent.tier.parts() else fail Refusal.no_
 pub fn add(track: Track, parent: Place?, start: Millis, end: Millis, label: Str) -> Track {
   proved require is_valid(track)
   claim if succeeds { is_valid(result) and result.speaker == track.speaker }
+  claim if succeeds and has_room(track) { has_room(result) }
   claim if succeeds {
     adds_no_time(track.boundaries + [start, end], result.boundaries)
   }
@@ -46,6 +48,10 @@ pub fn add(track: Track, parent: Place?, start: Millis, end: Millis, label: Str)
     }
 
     fail overlaps.explain(track, parent, start, end)
+  }
+
+  if squeezing.squeezes_more(track, edited) {
+    fail Refusal.no_room(squeezing.newly_squeezed(track, edited).map(place => name(track, place)))
   }
 
   proof settling_keeps_the_rest(
@@ -186,6 +192,7 @@ fn free_slot(track: Track, parent: Place?, tier: Tier, start: Millis, end: Milli
 pub fn divide(track: Track, parent: Place, part_labels: [Text]) -> Track {
   proved require is_valid(track)
   claim if succeeds { is_valid(result) and result.speaker == track.speaker }
+  claim if succeeds and has_room(track) { has_room(result) }
   claim if succeeds { adds_no_time(track.boundaries, result.boundaries) }
   claim if succeeds { keeps_labels(track, result, "") }
   claim if succeeds { is_divided(track, result, parent, part_labels) }
@@ -195,7 +202,9 @@ pub fn divide(track: Track, parent: Place, part_labels: [Text]) -> Track {
   if track.inside(parent, tier).first() is some(part) { fail Refusal.overlaps(name(track, part)) }
 
   proof is_one_step(track, parent, tier)
-  fill(track, parent, tier, part_labels)
+  edited = fill(track, parent, tier, part_labels)
+  if squeezing.squeezes_more(track, edited) { fail Refusal.no_length(name(track, parent)) }
+  edited
 }
 
 // Puts parts on `tier` across `parent`, which has no boundary inside it.
@@ -283,6 +292,7 @@ spec fn part_rows(track: Track, parent: Place, part_labels: [Text]) -> [Row] {
 pub fn translate(track: Track, utterance: Place, label: Str) -> Track {
   proved require is_valid(track)
   claim if succeeds { is_valid(result) and result.speaker == track.speaker }
+  claim if succeeds and has_room(track) { has_room(result) }
   claim if succeeds { result.boundaries == track.boundaries }
   claim if succeeds { keeps_labels(track, result, "") }
   claim if succeeds { is_translated(track, result, utterance, label) }
@@ -296,6 +306,7 @@ pub fn translate(track: Track, utterance: Place, label: Str) -> Track {
   index = track.on(:translation).partition_point(each => each.start < parent.start)
   var edited = copy track
   edited.on(:translation).insert(index, Annotation { ..parent, label })
+  if squeezing.squeezes_more(track, edited) { fail Refusal.no_length(name(track, utterance)) }
   edited
 }
 

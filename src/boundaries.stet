@@ -4,7 +4,9 @@
 part proofs/boundaries
 
 import ./labels { labels_on, same_labels }
-import ./layers { is_layered, keeps_parents, never_overlap, times_rise, uses_every_boundary }
+import ./layers {
+  has_room, is_layered, keeps_parents, never_overlap, times_rise, uses_every_boundary,
+}
 import ./rows { same_rows, time_at }
 import ./times { Millis, adds_no_time }
 import ./tracks { Annotation, Place, Tier, Track, is_in_use, touches }
@@ -97,6 +99,7 @@ pub fn drop_unused(edit track: Track) {
   claim same_labels(old track, track)
   claim adds_no_time(old track.boundaries, track.boundaries)
   claim if is_layered(old track) { same_rows(old track, track) }
+  claim if is_layered(old track) and has_room(old track) { has_room(track) }
 
   var kept = List<Millis?>(), new_positions = List<Size>()
   is_used = track.boundaries_in_use()
@@ -127,6 +130,7 @@ pub fn drop_unused(edit track: Track) {
 
   renumber(edit track, at => new_positions[at])
   track.boundaries = kept
+  prove every to, boundary in track.boundaries { boundary == (old track).boundaries[sources[to]] }
   prove every to in 0..sources.size { is_in_use(old track, sources[to]) and is_in_use(track, to) }
 }
 

@@ -4,10 +4,9 @@ import ./joining
 import ./labels { keeps_labels, same_labels, same_writing }
 import ./layers { has_room, is_valid, keeps_parents }
 import ./moving { Edge }
-import ./refusals { Refusal, name }
+import ./refusals { Refusal }
 import ./removing
 import ./splitting { Cut }
-import ./squeezing
 import ./times { Millis }
 import ./tracks { Place, Track }
 
@@ -58,7 +57,7 @@ pub fn apply(track: Track, target: Place?, change: Edit) -> Track {
   // The edit does just what was asked, so each other label and time stays with its annotation.
   claim if succeeds { is_carried_out(track, result, target, change) }
 
-  edited = match change {
+  match change {
     :add(start, end, label) => adding.add(track, target, start, end, label)
     :divide(parts) => adding.divide(track, annotation(target), parts)
     :translate(label) => adding.translate(track, annotation(target), label)
@@ -69,21 +68,6 @@ pub fn apply(track: Track, target: Place?, change: Edit) -> Track {
     :move_edges(start, end, is_alone) =>
       moving.move_edges(track, annotation(target), start, end, is_alone)
     :shift(offset, is_alone) => moving.shift(track, annotation(target), offset, is_alone)
-  }
-
-  if squeezing.squeezes_more(track, edited) { fail explain_squeeze(track, edited, target, change) }
-  edited
-}
-
-fn explain_squeeze(before: Track, after: Track, target: Place?, change: Edit) -> Refusal {
-  match change {
-    :add(_, _, _) =>
-      :no_room(squeezing.newly_squeezed(before, after).map(place => name(before, place)))
-    :move_edges(_, _, _) | :shift(_, _) =>
-      refusals.squeezed_out(before, squeezing.newly_squeezed(before, after))
-    :split(_, _) => :cut_outside(name(before, annotation(target)))
-    :divide(_) | :translate(_) => :no_length(name(before, annotation(target)))
-    :relabel(_, _) | :remove | :join => panic("these make no time and no annotation")
   }
 }
 

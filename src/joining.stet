@@ -1,7 +1,7 @@
 // Joining an annotation to the next one.
 import ./boundaries
 import ./labels { same_writing, without_spaces, writing, writing_is_local }
-import ./layers { in_order, is_layered, is_valid }
+import ./layers { has_room, in_order, is_layered, is_valid }
 import ./refusals { Refusal, name }
 import ./rows { Row, rows_of, rows_on, spliced, splice_is_at, time_at, within }
 import ./times { Millis, adds_no_time }
@@ -11,6 +11,7 @@ import ./tracks { Annotation, Place, Tier, Track }
 pub fn join(track: Track, first: Place) -> Track {
   proved require is_valid(track)
   claim if succeeds { is_valid(result) and result.speaker == track.speaker }
+  claim if succeeds and has_room(track) { has_room(result) }
   claim if succeeds { adds_no_time(track.boundaries, result.boundaries) }
   claim if succeeds { same_writing(track, result) }
   claim if succeeds { is_joined(track, result, first) }

@@ -3,7 +3,7 @@ part proofs/moving
 
 import ./boundaries { Clash, is_settled, pushed, settles_to }
 import ./labels { labels_on, same_labels }
-import ./layers { is_layered, is_valid, keeps_parents, times_rise, uses_every_boundary }
+import ./layers { has_room, is_layered, is_valid, keeps_parents, times_rise, uses_every_boundary }
 import ./refusals { Refusal, name }
 import ./rows { is_in_family, nests, time_at }
 import ./squeezing
@@ -17,6 +17,7 @@ pub type Edge = stays | goes_to(Millis) | loses_its_time
 pub fn move_edges(track: Track, target: Place, start: Edge, end: Edge, is_alone: Bool) -> Track {
   proved require is_valid(track)
   claim if succeeds { is_valid(result) and result.speaker == track.speaker }
+  claim if succeeds and has_room(track) { has_room(result) }
   claim if succeeds { same_labels(track, result) and keeps_parents(track, result) }
   claim if succeeds { is_moved(track, result, target, start, end, is_alone) }
 
@@ -68,6 +69,7 @@ fn retime(edit boundary: Millis?, edge: Edge) {
 pub fn shift(track: Track, target: Place, offset: Int, is_alone: Bool) -> Track {
   proved require is_valid(track)
   claim if succeeds { is_valid(result) and result.speaker == track.speaker }
+  claim if succeeds and has_room(track) { has_room(result) }
   claim if succeeds { same_labels(track, result) and keeps_parents(track, result) }
   claim if succeeds { only_shifts(track.boundaries, result.boundaries, offset) }
   claim if succeeds { is_shifted(track, result, target, offset, is_alone) }
@@ -147,6 +149,7 @@ fn retimed(
   )
 
   claim if succeeds { is_valid(result) and result.speaker == track.speaker }
+  claim if succeeds and has_room(track) { has_room(result) }
   claim if succeeds { same_labels(track, result) and keeps_parents(track, result) }
   claim if succeeds { adds_no_time(track.boundaries + wanted, result.boundaries) }
   claim if succeeds and not detaches_start and not detaches_end {
@@ -266,6 +269,7 @@ fn detached(track: Track, target: Place, at_start: Bool, at_end: Bool) -> Track 
     and target.index < track.on(target.tier).size
   claim is_layered(result) and uses_every_boundary(result) and result.speaker == track.speaker
   claim same_labels(track, result) and keeps_parents(track, result)
+  claim if has_room(track) { has_room(result) }
   claim every tier: Tier { result.on(tier).size == track.on(tier).size }
   claim layout_of(track, result, target).fits(track.boundaries, result.boundaries)
   claim every at, boundary in result.boundaries {
@@ -404,31 +408,41 @@ fn replace_end(edit tier: List<Annotation>, from: Size, to: Size) {
 
 // `before` and `after` differ only in their times.
 fn settled(before: Track, after: Track) -> Track {
-  proved require is_layered(after) and uses_every_boundary(after)
+  proved require is_layered(before) and is_layered(after) and uses_every_boundary(after)
   claim if succeeds { is_valid(result) and result.speaker == after.speaker }
+  claim if succeeds and has_room(before) { has_room(result) }
   claim if succeeds { same_labels(after, result) and keeps_parents(after, result) }
   claim if succeeds { is_settled(after, result) }
   claim if succeeds { adds_no_time(after.boundaries, result.boundaries) }
 
   var edited = copy after
-  if boundaries.settle(edit edited) is some(clash) { fail explain(before, after, clash) }
+  clash = boundaries.settle(edit edited)
+  if clash is not none or squeezing.squeezes_more(before, edited) {
+    fail explain(before, after, clash)
+  }
+
   edited
 }
 
 // ## Saying what's in the way
 
-fn explain(before: Track, after: Track, clash: Clash) -> Refusal {
-  // `clash` is only the first. A move of both edges can squeeze out a label at each.
+// Names all that a move would squeeze out, whether against a limit or against another time.
+// `clash` is only the first such time, and a move of both edges can squeeze out a label at each.
+fn explain(before: Track, after: Track, clash: Clash?) -> Refusal {
   stretches = passed_over(before.boundaries, after.boundaries)
   var squeezed = squeezing.newly_squeezed(before, after) + Tier.all.flat_map(tier => {
     stretches.flat_map(((from, to)) => before.between(tier, from, to))
   })
 
-  if squeezed.is_empty() { return closed_pause(before, clash.first + 1) }
+  if squeezed.is_empty() and clash is some(crossed) {
+    return closed_pause(before, crossed.first + 1)
+  }
 
   squeezed.sort_by(place => (Int(place.tier), place.index))
   squeezed.dedup()
-  refusals.squeezed_out(before, squeezed)
+  labeled = squeezed.filter(place => not before.at(place).label.is_empty())
+  if labeled.is_empty() { return :no_room([name(before, squeezed[0])]) }
+  :discards(labeled.map(place => name(before, place)))
 }
 
 // Returns the stretch around each moved boundary, as far as the measured ones that it has reached

@@ -96,13 +96,6 @@ fn listed(all: [Named]) -> Text {
   if all.size > most_named { "{named} and {all.size - most_named} more" } else { named }
 }
 
-// For a move that would leave some annotations no length.
-pub fn squeezed_out(track: Track, squeezed: [Place]) -> Refusal {
-  labeled = squeezed.filter(place => not track.at(place).label.is_empty())
-  if labeled.is_empty() { return :no_room([name(track, squeezed[0])]) }
-  :discards(labeled.map(place => name(track, place)))
-}
-
 // For a time that could be on either side of an unmeasured boundary.
 pub fn order_unknown(track: Track, time: Millis, boundary: Size) -> Refusal {
   for tier in Tier.all {

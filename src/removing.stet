@@ -2,7 +2,7 @@
 import unicode
 import ./boundaries
 import ./labels { is_spelled, keeps_labels, uses_of }
-import ./layers { in_order, is_layered, is_valid }
+import ./layers { has_room, in_order, is_layered, is_valid }
 import ./refusals { Refusal, name }
 import ./rows { is_in_family, rows_of, rows_on }
 import ./times { adds_no_time }
@@ -12,6 +12,7 @@ import ./tracks { Annotation, Place, Tier, Track }
 pub fn relabel(track: Track, target: Place, label: Str, was: Str) -> Track {
   proved require is_valid(track)
   claim if succeeds { is_valid(result) and result.speaker == track.speaker }
+  claim if succeeds and has_room(track) { has_room(result) }
   claim if succeeds { result.boundaries == track.boundaries }
   claim if succeeds { keeps_labels(track, result, given_up(track, target, was)) }
   claim if succeeds { is_relabeled(track, result, target, label) }
@@ -59,6 +60,7 @@ pub fn remove(track: Track, target: Place) -> Track {
   proved require is_valid(track)
   claim if succeeds { adds_no_time(track.boundaries, result.boundaries) }
   claim if succeeds { is_valid(result) and result.speaker == track.speaker }
+  claim if succeeds and has_room(track) { has_room(result) }
   claim if succeeds { keeps_labels(track, result, "") }
   claim if succeeds { is_removed(track, result, target) }
 

@@ -3,11 +3,12 @@ import ./boundaries
 import ./labels {
   is_spelled, labels_on, same_labels, same_writing, without_spaces, writing, writing_is_local,
 }
-import ./layers { in_order, is_layered, is_valid, times_rise, uses_every_boundary }
+import ./layers { has_room, in_order, is_layered, is_valid, times_rise, uses_every_boundary }
 import ./refusals { Refusal, name }
 import ./rows {
   Row, family_on, family_is_at, is_in_family, nests, row_of, rows_on, same_rows, time_at,
 }
+import ./squeezing
 import ./times { Millis }
 import ./tracks { Annotation, Place, Tier, Track, is_in_use }
 
@@ -21,6 +22,7 @@ pub type Cut =
 pub fn split(track: Track, target: Place, cut: Cut, tail: Str) -> Track {
   proved require is_valid(track)
   claim if succeeds { is_valid(result) and result.speaker == track.speaker }
+  claim if succeeds and has_room(track) { has_room(result) }
   claim if succeeds { same_writing(track, result) }
   claim if succeeds { is_split(track, result, target, cut, tail) }
   claim if succeeds {
@@ -45,6 +47,9 @@ pub fn split(track: Track, target: Place, cut: Cut, tail: Str) -> Track {
   spec spaced = edited
   cut_tiers(edit edited, target, boundary, head, ending, track)
   prove every tier: Tier { rows_on(spaced, tier) == rows_on(track, tier) }
+
+  // A cut that gives no time can still be at a limit, as it is before a part that starts at 0.
+  if squeezing.squeezes_more(track, edited) { fail Refusal.cut_outside(name(track, target)) }
   edited
 }
 
@@ -347,6 +352,8 @@ fn find_or_make_boundary(edit track: Track, target: Place, cut: Cut) -> Size {
   end = track.at(target).end
   match cut {
     :at(time) => {
+      // A cut at a limit squeezes one half wherever it goes. That's said first, since measuring a
+      // boundary or splitting a child, as a later refusal might advise, wouldn't help.
       if not 0 < time < times.latest { fail Refusal.cut_outside(name(track, target)) }
       if track.boundaries.find(time) is some(existing) { return existing }
 
