@@ -1,11 +1,13 @@
 // Edits that change times. None of them changes the order of annotations, or any label.
 part proofs/moving
 
-import ./boundaries { Clash, is_settled, pushed, settles_to }
-import ./labels { labels_on, same_labels }
+import ./boundaries { is_settled, settles_to }
+import ./collisions
+import ./detaching { Layout, detached, layout_of }
+import ./labels { same_labels }
 import ./layers { has_room, is_layered, is_valid, keeps_parents, times_rise, uses_every_boundary }
 import ./refusals { Refusal, name }
-import ./rows { is_in_family, nests, time_at }
+import ./rows { is_in_family, time_at }
 import ./squeezing
 import ./times { Millis, adds_no_time }
 import ./tracks { Annotation, Place, Tier, Track, is_in_use }
@@ -260,152 +262,6 @@ spec fn is_caught(table: [Millis?], wanted: [Millis?], boundary: Int, time: Mill
   }
 }
 
-// ## Moving alone
-
-// Returns the track with the target's family parted from whatever shares the chosen edges.
-fn detached(track: Track, target: Place, at_start: Bool, at_end: Bool) -> Track {
-  proved require is_valid(track)
-    and target.tier != :translation
-    and target.index < track.on(target.tier).size
-  claim is_layered(result) and uses_every_boundary(result) and result.speaker == track.speaker
-  claim same_labels(track, result) and keeps_parents(track, result)
-  claim if has_room(track) { has_room(result) }
-  claim every tier: Tier { result.on(tier).size == track.on(tier).size }
-  claim layout_of(track, result, target).fits(track.boundaries, result.boundaries)
-  claim every at, boundary in result.boundaries {
-    boundary == track.boundaries[layout_of(track, result, target).origin(at)]
-  }
-
-  claim every tier: Tier {
-    every index, was in track.on(tier) {
-      is_placed(
-        layout_of(track, result, target),
-        was.start,
-        result.on(tier)[index].start,
-        is_in_family(track, target, tier, was),
-        at_start,
-        at_end,
-      )
-        and is_placed(
-          layout_of(track, result, target),
-          was.end,
-          result.on(tier)[index].end,
-          is_in_family(track, target, tier, was),
-          at_start,
-          at_end,
-        )
-    }
-  }
-
-  span = track.at(target)
-  prove every tier: Tier {
-    every each in track.on(tier) {
-      if each.start < span.end and span.start < each.end {
-        if tier.follows(target.tier) {
-          is_in_family(track, target, tier, each)
-        } else {
-          each.start <= span.start and span.end <= each.end
-        }
-      }
-    }
-  } by {
-    nests(track, target, tier, each)
-  }
-
-  var edited = copy track
-  if at_end { detach_end(edit edited, target.tier, span.end) }
-  if at_start { detach_start(edit edited, target.tier, span.start) }
-  edited
-}
-
-// Gives the annotation on `top` and its dependents their own copy of a start that they share with a
-// neighbor or a parent, just inside it.
-fn detach_start(edit track: Track, top: Tier, start: Size) {
-  proved require is_layered(track) and uses_every_boundary(track) and top != :translation
-  proved require any each in track.on(top) { each.start == start }
-  claim is_layered(track) and uses_every_boundary(track)
-  claim same_labels(old track, track)
-  claim keeps_parents(old track, track)
-  claim start_is_detached(old track, track, top, start)
-
-  is_shared = Tier.all.any(tier => {
-    track.on(tier).any(each => each.end == start or (each.start == start and not tier.follows(top)))
-  })
-
-  if not is_shared { return }
-
-  boundaries.insert(edit track, start + 1, [track.boundaries[start]])
-  spec spaced = track
-  for tier in Tier.all {
-    if tier.follows(top) { replace_start(edit track.on(tier), start, start + 1) }
-  }
-
-  prove every tier: Tier {
-    track.on(tier).size == spaced.on(tier).size and every at, each in spaced.on(tier) {
-      track.on(tier)[at].end == each.end
-        and track.on(tier)[at].start
-          == if each.start == start and tier.follows(top) { start + 1 } else { each.start }
-    }
-  }
-
-  prove is_layered(track)
-  prove is_in_use(track, start) and is_in_use(track, start + 1)
-}
-
-fn detach_end(edit track: Track, top: Tier, end: Size) {
-  proved require is_layered(track) and uses_every_boundary(track) and top != :translation
-  proved require any each in track.on(top) { each.end == end }
-  claim is_layered(track) and uses_every_boundary(track)
-  claim same_labels(old track, track)
-  claim keeps_parents(old track, track)
-  claim end_is_detached(old track, track, top, end)
-
-  is_shared = Tier.all.any(tier => {
-    track.on(tier).any(each => each.start == end or (each.end == end and not tier.follows(top)))
-  })
-
-  if not is_shared { return }
-
-  boundaries.insert(edit track, end, [track.boundaries[end]])
-  spec spaced = track
-  for tier in Tier.all {
-    if tier.follows(top) { replace_end(edit track.on(tier), end + 1, end) }
-  }
-
-  prove every tier: Tier {
-    track.on(tier).size == spaced.on(tier).size and every at, each in spaced.on(tier) {
-      track.on(tier)[at].start == each.start
-        and track.on(tier)[at].end
-          == if each.end == end + 1 and tier.follows(top) { end } else { each.end }
-    }
-  }
-
-  prove is_layered(track)
-  prove is_in_use(track, end) and is_in_use(track, end + 1)
-}
-
-fn replace_start(edit tier: List<Annotation>, from: Size, to: Size) {
-  claim tier.size == old tier.size and labels_on(tier) == labels_on(old tier)
-  claim every at, each in old tier {
-    tier[at].end == each.end and tier[at].start == if each.start == from { to } else { each.start }
-  }
-
-  for edit each in tier {
-    if each.start == from { each.start = to }
-  }
-}
-
-fn replace_end(edit tier: List<Annotation>, from: Size, to: Size) {
-  claim tier.size == old tier.size and labels_on(tier) == labels_on(old tier)
-  claim every at, each in old tier {
-    tier[at].start == each.start and tier[at].end == if each.end == from { to } else { each.end }
-  }
-
-  for edit each in tier {
-    if each.end == from { each.end = to }
-  }
-}
-
 // `before` and `after` differ only in their times.
 fn settled(before: Track, after: Track) -> Track {
   proved require is_layered(before) and is_layered(after) and uses_every_boundary(after)
@@ -418,68 +274,8 @@ fn settled(before: Track, after: Track) -> Track {
   var edited = copy after
   clash = boundaries.settle(edit edited)
   if clash is not none or squeezing.squeezes_more(before, edited) {
-    fail explain(before, after, clash)
+    fail collisions.explain(before, after, clash)
   }
 
   edited
-}
-
-// ## Saying what's in the way
-
-// Names all that a move would squeeze out, whether against a limit or against another time.
-// `clash` is only the first such time, and a move of both edges can squeeze out a label at each.
-fn explain(before: Track, after: Track, clash: Clash?) -> Refusal {
-  stretches = passed_over(before.boundaries, after.boundaries)
-  var squeezed = squeezing.newly_squeezed(before, after) + Tier.all.flat_map(tier => {
-    stretches.flat_map(((from, to)) => before.between(tier, from, to))
-  })
-
-  if squeezed.is_empty() and clash is some(crossed) {
-    return closed_pause(before, crossed.first + 1)
-  }
-
-  squeezed.sort_by(place => (Int(place.tier), place.index))
-  squeezed.dedup()
-  labeled = squeezed.filter(place => not before.at(place).label.is_empty())
-  if labeled.is_empty() { return :no_room([name(before, squeezed[0])]) }
-  :discards(labeled.map(place => name(before, place)))
-}
-
-// Returns the stretch around each moved boundary, as far as the measured ones that it has reached
-// or passed. They're in order.
-fn passed_over(before: [Millis?], after: [Millis?]) -> List<(Size, Size)> {
-  var stretches = List<(Size, Size)>()
-  for mover, boundary in after {
-    if boundary == before[mover] { continue }
-    moved = boundary else continue
-
-    var from = mover, to = mover
-    for at in reverse 0..mover {
-      if (after[at] else continue) < moved { break }
-      from = at
-    }
-
-    for at in mover + 1..after.size {
-      if (after[at] else continue) > moved { break }
-      to = at
-    }
-
-    if from < to { stretches.push((from, to)) }
-  }
-
-  stretches
-}
-
-// No annotation is squeezed, so `slot` is a pause, and what's on either side of it would cross.
-fn closed_pause(track: Track, slot: Size) -> Refusal {
-  parent = boundaries.covering(track, :word, slot) else boundaries.covering(track, :utterance, slot)
-  siblings = if parent is some(place) { track.parts_of(place) } else { track.utterances() }
-  left = siblings.last_where(place => track.at(place).end < slot)
-  right = siblings.first_where(place => track.at(place).start >= slot)
-  if left is some(first) and right is some(second) {
-    return :would_overlap(name(track, first), name(track, second))
-  }
-
-  child = left else right else panic("a parent with no parts would have been squeezed")
-  :would_stray(name(track, child), name(track, parent else panic("a pause has two sides")))
 }
