@@ -10,7 +10,7 @@ import ./refusals { Refusal, name }
 import ./rows { is_in_family, time_at }
 import ./squeezing
 import ./times { Millis, adds_no_time }
-import ./tracks { Annotation, Place, Tier, Track, is_in_use }
+import ./tracks { Annotation, Place, Tier, Track }
 
 // What's to become of an annotation's start or end.
 pub type Edge = stays | goes_to(Millis) | loses_its_time
@@ -31,32 +31,6 @@ pub fn move_edges(track: Track, target: Place, start: Edge, end: Edge, is_alone:
   retime(edit wanted[span.start], start)
   retime(edit wanted[span.end], end)
   retimed(track, target, wanted, is_alone and start != :stays, is_alone and end != :stays)
-}
-
-// The target's start and end have the times that were asked for.
-pub spec fn is_moved(
-  before: Track,
-  after: Track,
-  target: Place,
-  start: Edge,
-  end: Edge,
-  is_alone: Bool,
-) -> Bool {
-  opaque
-
-  span = before.at(target)
-  wanted = before.boundaries
-    .with_item_at(span.start, asked(start, before.boundaries[span.start]))
-    .with_item_at(span.end, asked(end, before.boundaries[span.end]))
-  is_retimed(before, after, target, wanted, is_alone)
-}
-
-spec fn asked(edge: Edge, time: Millis?) -> Millis? {
-  match edge {
-    :stays => time
-    :goes_to(given) => given
-    :loses_its_time => none
-  }
 }
 
 fn retime(edit boundary: Millis?, edge: Edge) {
@@ -98,41 +72,6 @@ pub fn shift(track: Track, target: Place, offset: Int, is_alone: Bool) -> Track 
   retimed(track, target, wanted, detaches_start, detaches_end)
 }
 
-// Each measured time from the target's start to its end is `offset` later.
-pub spec fn is_shifted(
-  before: Track,
-  after: Track,
-  target: Place,
-  offset: Int,
-  is_alone: Bool,
-) -> Bool {
-  opaque
-
-  any wanted: List<Millis?> {
-    is_offset(before.boundaries, wanted, before.at(target).start, before.at(target).end, offset)
-      and is_retimed(before, after, target, wanted, is_alone)
-  }
-}
-
-// `wanted` is `table`, with `offset` added to each time from `first` to `last` and to no other.
-spec fn is_offset(table: [Millis?], wanted: [Millis?], first: Int, last: Int, offset: Int) -> Bool {
-  wanted.size == table.size and every at, boundary in table {
-    if first <= at <= last and boundary is some(time) {
-      wanted[at] is some(shifted) and Int(shifted) == time + offset
-    } else {
-      wanted[at] == boundary
-    }
-  }
-}
-
-spec fn only_shifts(before: [Millis?], after: [Millis?], offset: Int) -> Bool {
-  every boundary in after {
-    if boundary is some(time) {
-      before.has(time) or any source in before { source is some(was) and Int(time) == was + offset }
-    }
-  }
-}
-
 // Gives the boundaries from `target`'s start to its end the times that they have in `wanted`.
 fn retimed(
   track: Track,
@@ -171,22 +110,8 @@ fn retimed(
   start = before.at(target).start
   spec layout = layout_of(track, before, target)
   for step in 0..span.end - span.start + 1 {
-    invariant after.tiers == before.tiers
-      and after.speaker == before.speaker
-      and after.boundaries.size == before.boundaries.size
-    invariant every at, boundary in after.boundaries {
-      boundary
-        == if start <= at < start + step {
-          wanted[layout.origin(at)]
-        } else {
-          before.boundaries[at]
-        }
-    }
-
     after.boundaries[start + step] = wanted[span.start + step]
   }
-
-  prove every at: Int { is_in_use(after, at) == is_in_use(before, at) }
 
   // Each edge is now on a boundary with the time that's expected for it, so only settling is left.
   prove every tier: Tier {
@@ -198,6 +123,87 @@ fn retimed(
 
   proof ties_are_asked_for(track.boundaries, wanted, after.boundaries, layout)
   settled(before, after)
+}
+
+// `before` and `after` differ only in their times.
+fn settled(before: Track, after: Track) -> Track {
+  proved require is_layered(before) and is_layered(after) and uses_every_boundary(after)
+  claim if succeeds { is_valid(result) and result.speaker == after.speaker }
+  claim if succeeds and has_room(before) { has_room(result) }
+  claim if succeeds { same_labels(after, result) and keeps_parents(after, result) }
+  claim if succeeds { is_settled(after, result) }
+  claim if succeeds { adds_no_time(after.boundaries, result.boundaries) }
+
+  var edited = copy after
+  clash = boundaries.settle(edit edited)
+  if clash is not none or squeezing.squeezes_more(before, edited) {
+    fail collisions.explain(before, after, clash)
+  }
+
+  edited
+}
+
+// ## Terms for claims
+
+// The target's start and end have the times that were asked for.
+pub spec fn is_moved(
+  before: Track,
+  after: Track,
+  target: Place,
+  start: Edge,
+  end: Edge,
+  is_alone: Bool,
+) -> Bool {
+  opaque
+
+  span = before.at(target)
+  wanted = before.boundaries
+    .with_item_at(span.start, asked(start, before.boundaries[span.start]))
+    .with_item_at(span.end, asked(end, before.boundaries[span.end]))
+  is_retimed(before, after, target, wanted, is_alone)
+}
+
+spec fn asked(edge: Edge, time: Millis?) -> Millis? {
+  match edge {
+    :stays => time
+    :goes_to(given) => given
+    :loses_its_time => none
+  }
+}
+
+// Each measured time from the target's start to its end is `offset` later.
+pub spec fn is_shifted(
+  before: Track,
+  after: Track,
+  target: Place,
+  offset: Int,
+  is_alone: Bool,
+) -> Bool {
+  opaque
+
+  any wanted: List<Millis?> {
+    is_offset(before.boundaries, wanted, before.at(target).start, before.at(target).end, offset)
+      and is_retimed(before, after, target, wanted, is_alone)
+  }
+}
+
+// `wanted` is `table`, with `offset` added to each time from `first` to `last` and to no other.
+spec fn is_offset(table: [Millis?], wanted: [Millis?], first: Int, last: Int, offset: Int) -> Bool {
+  wanted.size == table.size and every at, boundary in table {
+    if first <= at <= last and boundary is some(time) {
+      wanted[at] is some(shifted) and Int(shifted) == time + offset
+    } else {
+      wanted[at] == boundary
+    }
+  }
+}
+
+spec fn only_shifts(before: [Millis?], after: [Millis?], offset: Int) -> Bool {
+  every boundary in after {
+    if boundary is some(time) {
+      before.has(time) or any source in before { source is some(was) and Int(time) == was + offset }
+    }
+  }
 }
 
 // Each annotation that follows the target has the times in `wanted`, and each other has its own.
@@ -260,22 +266,4 @@ spec fn is_caught(table: [Millis?], wanted: [Millis?], boundary: Int, time: Mill
         and min(had, given) <= boundary <= max(had, given)
     }
   }
-}
-
-// `before` and `after` differ only in their times.
-fn settled(before: Track, after: Track) -> Track {
-  proved require is_layered(before) and is_layered(after) and uses_every_boundary(after)
-  claim if succeeds { is_valid(result) and result.speaker == after.speaker }
-  claim if succeeds and has_room(before) { has_room(result) }
-  claim if succeeds { same_labels(after, result) and keeps_parents(after, result) }
-  claim if succeeds { is_settled(after, result) }
-  claim if succeeds { adds_no_time(after.boundaries, result.boundaries) }
-
-  var edited = copy after
-  clash = boundaries.settle(edit edited)
-  if clash is not none or squeezing.squeezes_more(before, edited) {
-    fail collisions.explain(before, after, clash)
-  }
-
-  edited
 }

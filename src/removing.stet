@@ -148,18 +148,6 @@ fn without_family(track: Track, top: Place) -> Track {
     if tier.follows(top.tier) { clear(edit edited.on(tier), doomed) }
   }
 
-  prove every tier: Tier { in_order(edited.on(tier)) }
-  prove every tier: Tier {
-    edited.on(tier)
-      == if tier.follows(top.tier) {
-        track.on(tier).filter(each => not doomed.contains(each))
-      } else {
-        track.on(tier)[..]
-      }
-  } by {
-    cases tier
-  }
-
   prove every tier: Tier {
     edited.on(tier) == track.on(tier).filter(each => not is_in_family(track, top, tier, each))
   } by {
