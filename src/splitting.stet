@@ -1,4 +1,6 @@
 // Splitting an annotation in two.
+part proofs/splitting
+
 import ./boundaries
 import ./labels {
   is_spelled, labels_on, same_labels, same_writing, without_spaces, writing, writing_is_local,
@@ -53,85 +55,68 @@ pub fn split(track: Track, target: Place, cut: Cut, tail: Str) -> Track {
   edited
 }
 
-// The target is in two halves that meet at the cut. Every other annotation has the label and times
-// that it had, apart from the target's translation and any unlabeled part that ran across the cut.
-pub spec fn is_split(before: Track, after: Track, target: Place, cut: Cut, tail: Str) -> Bool {
-  opaque
-
-  label = before.at(target).label
-  head = after.at(target).label
-  ending = after.on(target.tier)[target.index + 1].label
-  is_head(label, head, ending) and is_spelled(ending, tail) and every tier: Tier {
-    is_split_on(
-      before,
-      after,
-      target,
-      tier,
-      cut_time(before, target, cut),
-      head.bytes,
-      ending.bytes,
-    )
+// Returns what's left of `label` without `tail`, or the space before it.
+fn head_of(label: Str, tail: Str) -> Str? {
+  claim if result is some(head) {
+    without_spaces(head) + without_spaces(tail) == without_spaces(label)
+      and is_head(label, head, tail)
   }
+
+  if tail.is_empty() { return label }
+  rest = try label.strip_suffix(tail)
+  head = rest.trim_end()
+  prove rest.bytes == head.bytes + rest.bytes[head.size..]
+  prove every byte in rest.bytes[head.size..] { byte.is_space() }
+  head
 }
 
-// `label` is `head` and then `tail`, with at most spaces between them.
-spec fn is_head(label: Str, head: Str, tail: Str) -> Bool {
-  head.size + tail.size <= label.size
-    and label.bytes[..head.size] == head.bytes
-    and label.bytes[label.size - tail.size..] == tail.bytes
-    and every byte in label.bytes[head.size..label.size - tail.size] { byte.is_space() }
-}
+fn find_or_make_boundary(edit track: Track, target: Place, cut: Cut) -> Size {
+  proved require is_valid(track)
+  claim times_rise(track.boundaries) and is_layered(track)
+  claim if succeeds {
+    every at in 0..track.boundaries.size { at == result or is_in_use(track, at) }
+  }
 
-spec fn cut_time(track: Track, target: Place, cut: Cut) -> Millis? {
+  claim same_labels(old track, track) and same_rows(old track, track)
+  claim if succeeds {
+    time_at(track.boundaries, result) == cut_time(old track, target, cut)
+  }
+
+  claim every tier: Tier {
+    track.on(tier).size == (old track).on(tier).size and every index in 0..track.on(tier).size {
+      is_in_family(track, target, tier, track.on(tier)[index])
+        == is_in_family(old track, target, tier, (old track).on(tier)[index])
+    }
+  }
+
+  start = track.at(target).start
+  end = track.at(target).end
   match cut {
-    :at(time) => time
-    :unmeasured => none
+    :at(time) => {
+      // A cut at a limit squeezes one half wherever it goes. That's said first, since measuring a
+      // boundary or splitting a child, as a later refusal might advise, wouldn't help.
+      if not 0 < time < times.latest { fail Refusal.cut_outside(name(track, target)) }
+      if track.boundaries.find(time) is some(existing) { return existing }
+
+      (first, last) = boundaries.slots_for(track, time)
+      slot = max(first, start + 1)
+      if slot > min(last, end) { fail Refusal.cut_outside(name(track, target)) }
+      if slot < min(last, end) { fail refusals.order_unknown(track, time, slot) }
+      boundaries.insert(edit track, slot, [time])
+      slot
+    }
     :before_part(number) => {
-      parts = family_on(track, target, if target.tier == :utterance { :word } else { :sound })
-      time_at(track.boundaries, (try parts.get(number - 1)).start)
+      parts = track.parts_of(target)
+      if not 1 <= number <= parts.size { fail Refusal.no_such_part(number, name(track, target)) }
+      proof family_is_at(track, target, parts[0].tier, parts[0].index, parts[0].index + parts.size)
+      track.at(parts[number - 1]).start
+    }
+    :unmeasured => {
+      if not track.parts_of(target).is_empty() { fail Refusal.cut_unplaced(name(track, target)) }
+      boundaries.insert(edit track, end, [none])
+      end
     }
   }
-}
-
-spec fn is_split_on(
-  before: Track,
-  after: Track,
-  target: Place,
-  tier: Tier,
-  time: Millis?,
-  head: [u8],
-  tail: [u8],
-) -> Bool {
-  was = rows_on(before, tier)
-  now = rows_on(after, tier)
-  if tier == target.tier {
-    return target.index < was.size and now == halved(was, target.index, time, head, tail)
-  }
-
-  if tier == :translation {
-    return now.size == was.size and every index, each in before.on(tier) {
-      now[index]
-        == if is_in_family(before, target, tier, each) {
-          Row { ..was[index], end: time }
-        } else {
-          was[index]
-        }
-    }
-  }
-
-  now == was or any index, each in before.on(tier) {
-    is_in_family(before, target, tier, each)
-      and each.label == ""
-      and now == halved(was, index, time, [], [])
-  }
-}
-
-spec fn halved(all: [Row], index: Int, time: Millis?, head: [u8], tail: [u8]) -> [Row] {
-  require 0 <= index < all.size
-
-  all[..index]
-    + [Row { ..all[index], end: time, label: head }, Row { ..all[index], start: time, label: tail }]
-    + all[index + 1..]
 }
 
 // `original` is the track before it was given `boundary`, for naming what's in the way.
@@ -235,21 +220,6 @@ fn cut_tiers(
   )
 }
 
-// Returns what's left of `label` without `tail`, or the space before it.
-fn head_of(label: Str, tail: Str) -> Str? {
-  claim if result is some(head) {
-    without_spaces(head) + without_spaces(tail) == without_spaces(label)
-      and is_head(label, head, tail)
-  }
-
-  if tail.is_empty() { return label }
-  rest = try label.strip_suffix(tail)
-  head = rest.trim_end()
-  prove rest.bytes == head.bytes + rest.bytes[head.size..]
-  prove every byte in rest.bytes[head.size..] { byte.is_space() }
-  head
-}
-
 // Cuts the annotation on `tier` that runs across the split, if there is one and it has no label.
 fn cut_child(edit track: Track, tier: Tier, boundary: Size, original: Track) {
   proved require in_order(track.on(tier))
@@ -269,44 +239,6 @@ fn cut_child(edit track: Track, tier: Tier, boundary: Size, original: Track) {
   }
 
   cut_in_two(edit track.on(tier), index, boundary, "", "")
-}
-
-// `after` is `before`, with whatever ran across `boundary` now in two pieces.
-spec fn is_cut(before: [Annotation], after: [Annotation], boundary: Int) -> Bool {
-  in_order(after)
-    and (every piece in after {
-      (piece.end <= boundary or boundary <= piece.start)
-        and any whole in before { whole.start <= piece.start and piece.end <= whole.end }
-    })
-    and every whole in before {
-      if whole.start < boundary < whole.end {
-        has_span(after, whole.start, boundary) and has_span(after, boundary, whole.end)
-      } else {
-        has_span(after, whole.start, whole.end)
-      }
-    }
-}
-
-spec fn is_halved(
-  before: [Annotation],
-  after: [Annotation],
-  index: Int,
-  boundary: Size,
-  head: Str,
-  tail: Str,
-) -> Bool {
-  0 <= index < before.size
-    and after
-      == before[..index]
-        + [
-          Annotation { ..before[index], end: boundary, label: head },
-          Annotation { ..before[index], start: boundary, label: tail },
-        ]
-        + before[index + 1..]
-}
-
-spec fn has_span(tier: [Annotation], start: Int, end: Int) -> Bool {
-  any each in tier { each.start == start and each.end == end }
 }
 
 fn running_across(tier: [Annotation], boundary: Size) -> Size? {
@@ -329,51 +261,85 @@ fn cut_in_two(edit tier: List<Annotation>, index: Size, boundary: Size, head: St
   tier = tier[..index] + [first, second] + tier[index + 1..]
 }
 
-fn find_or_make_boundary(edit track: Track, target: Place, cut: Cut) -> Size {
-  proved require is_valid(track)
-  claim times_rise(track.boundaries) and is_layered(track)
-  claim if succeeds {
-    every at in 0..track.boundaries.size { at == result or is_in_use(track, at) }
-  }
+// ## Terms for claims
 
-  claim same_labels(old track, track) and same_rows(old track, track)
-  claim if succeeds {
-    time_at(track.boundaries, result) == cut_time(old track, target, cut)
-  }
+// The target is in two halves that meet at the cut. Every other annotation has the label and times
+// that it had, apart from the target's translation and any unlabeled part that ran across the cut.
+pub spec fn is_split(before: Track, after: Track, target: Place, cut: Cut, tail: Str) -> Bool {
+  opaque
 
-  claim every tier: Tier {
-    track.on(tier).size == (old track).on(tier).size and every index in 0..track.on(tier).size {
-      is_in_family(track, target, tier, track.on(tier)[index])
-        == is_in_family(old track, target, tier, (old track).on(tier)[index])
-    }
+  label = before.at(target).label
+  head = after.at(target).label
+  ending = after.on(target.tier)[target.index + 1].label
+  is_head(label, head, ending) and is_spelled(ending, tail) and every tier: Tier {
+    is_split_on(
+      before,
+      after,
+      target,
+      tier,
+      cut_time(before, target, cut),
+      head.bytes,
+      ending.bytes,
+    )
   }
+}
 
-  start = track.at(target).start
-  end = track.at(target).end
+// `label` is `head` and then `tail`, with at most spaces between them.
+spec fn is_head(label: Str, head: Str, tail: Str) -> Bool {
+  head.size + tail.size <= label.size
+    and label.bytes[..head.size] == head.bytes
+    and label.bytes[label.size - tail.size..] == tail.bytes
+    and every byte in label.bytes[head.size..label.size - tail.size] { byte.is_space() }
+}
+
+spec fn cut_time(track: Track, target: Place, cut: Cut) -> Millis? {
   match cut {
-    :at(time) => {
-      // A cut at a limit squeezes one half wherever it goes. That's said first, since measuring a
-      // boundary or splitting a child, as a later refusal might advise, wouldn't help.
-      if not 0 < time < times.latest { fail Refusal.cut_outside(name(track, target)) }
-      if track.boundaries.find(time) is some(existing) { return existing }
-
-      (first, last) = boundaries.slots_for(track, time)
-      slot = max(first, start + 1)
-      if slot > min(last, end) { fail Refusal.cut_outside(name(track, target)) }
-      if slot < min(last, end) { fail refusals.order_unknown(track, time, slot) }
-      boundaries.insert(edit track, slot, [time])
-      slot
-    }
+    :at(time) => time
+    :unmeasured => none
     :before_part(number) => {
-      parts = track.parts_of(target)
-      if not 1 <= number <= parts.size { fail Refusal.no_such_part(number, name(track, target)) }
-      proof family_is_at(track, target, parts[0].tier, parts[0].index, parts[0].index + parts.size)
-      track.at(parts[number - 1]).start
-    }
-    :unmeasured => {
-      if not track.parts_of(target).is_empty() { fail Refusal.cut_unplaced(name(track, target)) }
-      boundaries.insert(edit track, end, [none])
-      end
+      parts = family_on(track, target, if target.tier == :utterance { :word } else { :sound })
+      time_at(track.boundaries, (try parts.get(number - 1)).start)
     }
   }
+}
+
+spec fn is_split_on(
+  before: Track,
+  after: Track,
+  target: Place,
+  tier: Tier,
+  time: Millis?,
+  head: [u8],
+  tail: [u8],
+) -> Bool {
+  was = rows_on(before, tier)
+  now = rows_on(after, tier)
+  if tier == target.tier {
+    return target.index < was.size and now == halved(was, target.index, time, head, tail)
+  }
+
+  if tier == :translation {
+    return now.size == was.size and every index, each in before.on(tier) {
+      now[index]
+        == if is_in_family(before, target, tier, each) {
+          Row { ..was[index], end: time }
+        } else {
+          was[index]
+        }
+    }
+  }
+
+  now == was or any index, each in before.on(tier) {
+    is_in_family(before, target, tier, each)
+      and each.label == ""
+      and now == halved(was, index, time, [], [])
+  }
+}
+
+spec fn halved(all: [Row], index: Int, time: Millis?, head: [u8], tail: [u8]) -> [Row] {
+  require 0 <= index < all.size
+
+  all[..index]
+    + [Row { ..all[index], end: time, label: head }, Row { ..all[index], start: time, label: tail }]
+    + all[index + 1..]
 }
