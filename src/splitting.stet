@@ -140,8 +140,10 @@ fn cut_tiers(
   claim if succeeds { same_writing(old track, track) }
   claim if succeeds { track.at(target).label == head }
   claim if succeeds { track.on(target.tier)[target.index + 1].label == tail }
-  claim if succeeds {
-    every tier: Tier {
+
+  // Each tier is cut by different lines below, so each is proved by itself.
+  claim every tier: Tier {
+    if succeeds {
       is_split_on(
         old track,
         track,
@@ -152,24 +154,11 @@ fn cut_tiers(
         tail.bytes,
       )
     }
+  } by {
+    cases tier
   }
 
-  proof {
-    prove every tier: Tier {
-      every each in track.on(tier) {
-        if tier.follows(target.tier) and each.start < boundary < each.end {
-          is_in_family(track, target, tier, each)
-        }
-      }
-    } by {
-      if each.start < boundary < each.end { nests(track, target, tier, each) }
-    }
-
-    prove every each in track.on(:translation) {
-      if is_in_family(track, target, :translation, each) { each.start < boundary < each.end }
-    }
-  }
-
+  proof only_family_is_cut(track, target, boundary)
   cut_in_two(edit track.on(target.tier), target.index, boundary, head, tail)
   if target.tier == :utterance {
     if running_across(track.on(:translation), boundary) is some(index) {
@@ -182,42 +171,6 @@ fn cut_tiers(
   }
 
   if target.tier != :sound { cut_child(edit track, :sound, boundary, original) }
-  prove is_split_on(
-    old track,
-    track,
-    target,
-    :utterance,
-    track.boundaries[boundary],
-    head.bytes,
-    tail.bytes,
-  )
-  prove is_split_on(
-    old track,
-    track,
-    target,
-    :word,
-    track.boundaries[boundary],
-    head.bytes,
-    tail.bytes,
-  )
-  prove is_split_on(
-    old track,
-    track,
-    target,
-    :sound,
-    track.boundaries[boundary],
-    head.bytes,
-    tail.bytes,
-  )
-  prove is_split_on(
-    old track,
-    track,
-    target,
-    :translation,
-    track.boundaries[boundary],
-    head.bytes,
-    tail.bytes,
-  )
 }
 
 // Cuts the annotation on `tier` that runs across the split, if there is one and it has no label.

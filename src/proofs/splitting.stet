@@ -38,3 +38,24 @@ spec fn is_halved(
 spec fn has_span(tier: [Annotation], start: Int, end: Int) -> Bool {
   any each in tier { each.start == start and each.end == end }
 }
+
+// Whatever runs across the cut on a tier that follows the target's is in the target's family, and
+// the target's translation does run across it.
+proof fn only_family_is_cut(track: Track, target: Place, boundary: Size) {
+  require is_layered(track) and target.tier != :translation
+  require target.index < track.on(target.tier).size
+    and track.at(target).start < boundary < track.at(target).end
+  claim every tier: Tier {
+    every each in track.on(tier) {
+      if tier.follows(target.tier) and each.start < boundary < each.end {
+        is_in_family(track, target, tier, each)
+      }
+    }
+  } by {
+    if each.start < boundary < each.end { nests(track, target, tier, each) }
+  }
+
+  claim every each in track.on(:translation) {
+    if is_in_family(track, target, :translation, each) { each.start < boundary < each.end }
+  }
+}
