@@ -1,12 +1,7 @@
 // What a grid has for one speaker, before it's known to make a valid track.
-import ./grids { GridTier, Interval, Time }
+import ./grids { GridTier, Interval, Time, no_label }
 import ./sources { Source }
 import ./tracks { Tier }
-
-// The text of an annotation with no label, since an empty text is a pause.
-pub const no_label = "<none>"
-
-pub const unmeasured_mark = "~"
 
 pub data Draft {
   speaker: Text,

@@ -1,7 +1,6 @@
 // Makes a TextGrid from an interview.
-import ./drafts { no_label, unmeasured_mark }
 import ./grid_text
-import ./grids { GridTier, Interval, Point }
+import ./grids { GridTier, Interval, Point, no_label, unmeasured_mark }
 import ./importing
 import ./interviews { Interview }
 import ./labels

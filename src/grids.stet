@@ -7,12 +7,26 @@ pub type Items = intervals(List<Interval>) | points(List<Point>)
 pub data Interval { start: Time, end: Time, text: Text }
 pub data Point { time: Time, mark: Text }
 
+// The text of an annotation with no label, since an empty text is a pause.
+pub const no_label = "<none>"
+
+// The mark of a point that's at an unmeasured boundary.
+pub const unmeasured_mark = "~"
+
 pub fn GridTier.intervals(self) -> [Interval] {
   if @items is :intervals(all) { all } else { [] }
 }
 
 pub fn GridTier.points(self) -> [Point] {
   if @items is :points(all) { all } else { [] }
+}
+
+// A line of a refusal or a warning, about this tier as a whole.
+pub fn GridTier.remark(self, words: Str) -> Text { "tier \"{@name}\": {words}" }
+
+// The same, about what this tier has at `time`.
+pub fn GridTier.remark_at(self, time: Time, words: Str) -> Text {
+  "tier \"{@name}\" at {time}: {words}"
 }
 
 // A time that a tier file can't hold is kept as it was written, for a refusal to show.

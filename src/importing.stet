@@ -1,6 +1,6 @@
 // Makes an interview from a TextGrid.
-import ./drafts { Draft, is_gathered, no_label }
-import ./grids { GridTier, Interval, Time }
+import ./drafts { Draft, is_gathered }
+import ./grids { GridTier, Interval, Time, no_label }
 import ./interviews { Interview }
 import ./layers
 import ./misfits
@@ -56,10 +56,9 @@ pub fn interview_of(grid: [GridTier], selection: Selection, pause: Int) -> Impor
 
 // The point may have been nudged, or its boundary may have been measured by dragging it away.
 fn ignored_points(source: GridTier, table: [Millis]) -> List<Text> {
-  why = "the point is at no boundary, so it was ignored"
   source.points()
     .filter(point => not is_boundary(table, point.time))
-    .map(point => "tier \"{source.name}\" at {point.time}: {why}")
+    .map(point => source.remark_at(point.time, "the point is at no boundary, so it was ignored"))
 }
 
 fn is_boundary(table: [Millis], time: Time) -> Bool {

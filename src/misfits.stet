@@ -1,17 +1,18 @@
 // Finds what a draft has that a track can't hold, since nothing is clipped or dropped to fit.
-import ./drafts { Draft, unmeasured_mark }
-import ./grids { GridTier, Interval }
+import ./drafts { Draft }
+import ./grids { GridTier, Interval, unmeasured_mark }
 import ./labels
 import ./times
 import ./tracks { Tier }
 
 // Describes each annotation or point that's at fault on `source`, one of the draft's tiers.
 pub fn describe(source: GridTier, kind: Tier?, draft: Draft) -> List<Text> {
-  place = "tier \"{source.name}\" at"
   tier = kind
     else return source.points()
       .filter(point => point.mark != unmeasured_mark and not point.mark.is_empty())
-      .map(point => "{place} {point.time}: the mark \"{point.mark}\" has to be ~ or nothing")
+      .map(
+        point => source.remark_at(point.time, "the mark \"{point.mark}\" has to be ~ or nothing")
+      )
 
   all = draft.given[Int(tier)]
   overlaps = overlapping(all)
@@ -19,7 +20,7 @@ pub fn describe(source: GridTier, kind: Tier?, draft: Draft) -> List<Text> {
   var found = List<Text>()
   for at, each in all {
     why = fault(each, tier, overlaps[at], strays[at]) else continue
-    found.push("{place} {each.start}: \"{each.text}\" {why}")
+    found.push(source.remark_at(each.start, "\"{each.text}\" {why}"))
   }
 
   found

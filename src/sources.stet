@@ -83,7 +83,7 @@ pub fn select(grid: [GridTier], selection: Selection) -> List<Source> {
       taken.add(known)
       found.push(Source { role: known, at })
     } else {
-      problems.push("tier \"{tier.name}\": {objection(tier, role, clashing.has(tier.name))}")
+      problems.push(tier.remark(objection(tier, role, clashing.has(tier.name))))
     }
   }
 
@@ -103,7 +103,7 @@ fn parted_points(grid: [GridTier], selection: Selection) -> List<Text> {
     speaker = role_of(tier, selection.speaker)?.speaker else continue
     is_skipped = selection.skip.has(tier.name)
     if is_skipped == imported.has(speaker) {
-      problems.push("tier \"{tier.name}\": {point_objection(speaker, is_skipped)}")
+      problems.push(tier.remark(point_objection(speaker, is_skipped)))
     }
   }
 
