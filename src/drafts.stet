@@ -45,7 +45,7 @@ pub fn gather(grid: [GridTier], selected: [Source], speaker: Str, pause: Int) ->
 pub spec fn is_gathered(grid: [GridTier], selected: [Source], draft: Draft) -> Bool {
   (every source in selected {
     source.at < grid.size
-      and if source.role.speaker == draft.speaker and source.role.kind is some(tier) {
+      and if source.role.speaker == draft.speaker and source.role.kind is :intervals(tier) {
         every each in grid[source.at].intervals() {
           each.text.is_empty() or draft.given[Int(tier)].has(each)
         }
@@ -60,7 +60,7 @@ pub spec fn is_gathered(grid: [GridTier], selected: [Source], draft: Draft) -> B
 }
 
 fn annotations(grid: [GridTier], own: [Source], tier: Tier) -> List<Interval> {
-  source = own.first_where(each => each.role.kind == tier) else return []
+  source = own.first_where(each => each.role.kind == :intervals(tier)) else return []
   var found = grid[source.at].intervals().filter(each => not each.text.is_empty())
   found.sort_by(each => each.start.rank())
   found

@@ -5,7 +5,7 @@ import ./interviews { Interview }
 import ./layers
 import ./misfits
 import ./refusals { Problems }
-import ./sources { Selection, Source, is_selected, role_of }
+import ./sources { Selection, Source, is_selected, meaning_of }
 import ./times { Millis }
 import ./tracks { Annotation, Tier, Track }
 
@@ -142,10 +142,10 @@ fn millis_of(time: Time) -> Millis {
 
 // `track` is that of the speaker of `source`, and has each of its intervals that isn't a pause.
 spec fn keeps_tier(track: Track, source: GridTier, grid: [GridTier], selection: Selection) -> Bool {
-  role = role_of(source, selection.speaker) else return false
+  :usable(role) = meaning_of(source, selection.speaker) else return false
   role.speaker == track.speaker and every each in source.intervals() {
     each.text.is_empty()
-      or (role.kind is some(tier) and any kept in track.on(tier) {
+      or (role.kind is :intervals(tier) and any kept in track.on(tier) {
         has_label(kept, each.text)
           and has_time(
             track,
@@ -181,7 +181,7 @@ spec fn has_time(track: Track, boundary: Size, time: Time, is_unmeasured: Bool) 
 spec fn is_marked(grid: [GridTier], selection: Selection, speaker: Str, time: Time) -> Bool {
   any source in grid {
     not selection.skip.has(source.name)
-      and role_of(source, selection.speaker) is some(role)
+      and meaning_of(source, selection.speaker) is :usable(role)
       and role.speaker == speaker
       and any point in source.points() { point.time == time }
   }
@@ -212,7 +212,7 @@ spec fn is_listed(table: [Millis], time: Time) -> Bool { time is :at(millis) and
 spec fn keeps_tiers(track: Track, grid: [GridTier], selection: Selection) -> Bool {
   every source in grid {
     if not selection.skip.has(source.name)
-        and role_of(source, selection.speaker) is some(role)
+        and meaning_of(source, selection.speaker) is :usable(role)
         and role.speaker == track.speaker {
       keeps_tier(track, source, grid, selection)
     }

@@ -2,18 +2,25 @@
 import ./drafts { Draft }
 import ./grids { GridTier, Interval, unmeasured_mark }
 import ./labels
+import ./sources { Kind }
 import ./times
 import ./tracks { Tier }
 
 // Describes each annotation or point that's at fault on `source`, one of the draft's tiers.
-pub fn describe(source: GridTier, kind: Tier?, draft: Draft) -> List<Text> {
-  tier = kind
-    else return source.points()
-      .filter(point => point.mark != unmeasured_mark and not point.mark.is_empty())
-      .map(
-        point => source.remark_at(point.time, "the mark \"{point.mark}\" has to be ~ or nothing")
-      )
+pub fn describe(source: GridTier, kind: Kind, draft: Draft) -> List<Text> {
+  match kind {
+    :intervals(tier) => faulty_annotations(source, tier, draft)
+    :points => faulty_points(source)
+  }
+}
 
+fn faulty_points(source: GridTier) -> List<Text> {
+  source.points()
+    .filter(point => point.mark != unmeasured_mark and not point.mark.is_empty())
+    .map(point => source.remark_at(point.time, "the mark \"{point.mark}\" has to be ~ or nothing"))
+}
+
+fn faulty_annotations(source: GridTier, tier: Tier, draft: Draft) -> List<Text> {
   all = draft.given[Int(tier)]
   overlaps = overlapping(all)
   strays = straying(draft, tier)

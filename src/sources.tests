@@ -14,8 +14,9 @@ test "a kind may have any case, and an interval tier's may have an s" {
 
   (prefix, speaker) = each(("", "BO"), ("Åsa - ", "Åsa"), ("- - ", "-"), ("words - ", "words"))
   tier = intervals("{prefix}{name}{each("", "s", "S")}", [])
-  expect role_of(tier, "BO") == Role { speaker, kind }
-  expect role_of(points("{prefix}Unmeasured", []), "BO") == Role { speaker, kind: none }
+  expect meaning_of(tier, "BO") == :usable(Role { speaker, kind: :intervals(kind) })
+  expect meaning_of(points("{prefix}Unmeasured", []), "BO")
+    == :usable(Role { speaker, kind: :points })
 }
 
 test "any other tier is refused by name" {
@@ -68,7 +69,7 @@ test "a tier with no code counts among its speaker's" {
 test "--skip leaves out every tier of exactly that name" {
   grid = named(["notes", "A - words", "notes", "A - Words"])
   expect select(grid, Selection { skip: ["notes", "A - words", "notes"] })
-    == [Source { role: Role { speaker: "A", kind: :word }, at: 3 }]
+    == [Source { role: Role { speaker: "A", kind: :intervals(:word) }, at: 3 }]
 }
 
 const tier_names: List<Text> = ["A - words", "A - Words", "A - unmeasured", "unmeasured", "notes"]
@@ -89,7 +90,7 @@ test "a refusal only advises a --skip that's allowed, and loses no tier of use" 
       if not lines.any(line => line.starts_with(head) and line.contains("--skip")) { continue }
 
       lost = grid.filter(tier => tier.name == name)
-      expect lost.size == 1 or lost.all(tier => role_of(tier, "A") is none)
+      expect lost.size == 1 or lost.all(tier => meaning_of(tier, "A") is not :usable(_))
 
       after = problems(() => select(grid, Selection { speaker: "A", skip: [name] }))
       expect not after.any(line => line.starts_with(head))
