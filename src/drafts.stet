@@ -5,6 +5,8 @@ import ./tracks { Tier }
 
 pub data Draft {
   speaker: Text,
+  // The speaker's own tiers, in the grid's order.
+  sources: List<Source>,
   // The intervals of each Tier that aren't pauses, in order of their starts.
   given: [List<Interval>; 4],
   // The utterances that the speaker gets if the grid has none.
@@ -38,7 +40,7 @@ pub fn gather(grid: [GridTier], selected: [Source], speaker: Str, pause: Int) ->
   ]
 
   marked = own.flat_map(source => grid[source.at].points().map(point => point.time))
-  Draft { speaker, given, runs, unmeasured: Set.of(marked) }
+  Draft { speaker, sources: own, given, runs, unmeasured: Set.of(marked) }
 }
 
 // The draft has each annotation of its speaker's tiers, and the times of just their points.

@@ -25,12 +25,7 @@ pub fn interview_of(grid: [GridTier], selection: Selection, pause: Int) -> Impor
   selected = sources.select(grid, selection)
   speakers = speakers_of(selected)
   all_drafts = speakers.map(speaker => drafts.gather(grid, selected, speaker, pause))
-  problems = all_drafts.flat_map(draft => {
-    selected
-      .filter(source => source.role.speaker == draft.speaker)
-      .flat_map(source => misfits.describe(grid[source.at], source.role.kind, draft))
-  })
-
+  problems = all_drafts.flat_map(draft => misfits.describe(grid, draft))
   if not problems.is_empty() { fail Problems { all: problems } }
 
   var interview = Interview.new(), warnings = List<Text>()
@@ -46,9 +41,7 @@ pub fn interview_of(grid: [GridTier], selection: Selection, pause: Int) -> Impor
     proof nothing_is_lost(grid, selection, selected, draft, track)
     if layers.flaw(track) is not none { panic("a draft with no misfits makes a valid track") }
     interview.add_track(track) catch _ { panic("each speaker has a good code and one draft") }
-    for source in selected.filter(each => each.role.speaker == draft.speaker) {
-      warnings.append(ignored_points(grid[source.at], table))
-    }
+    for source in draft.sources { warnings.append(ignored_points(grid[source.at], table)) }
   }
 
   Imported { interview, warnings }

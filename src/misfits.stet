@@ -2,16 +2,15 @@
 import ./drafts { Draft }
 import ./grids { GridTier, Interval, unmeasured_mark }
 import ./labels
-import ./sources { Kind }
 import ./times
 import ./tracks { Tier }
 
-// Describes each annotation or point that's at fault on `source`, one of the draft's tiers.
-pub fn describe(source: GridTier, kind: Kind, draft: Draft) -> List<Text> {
-  match kind {
-    :intervals(tier) => faulty_annotations(source, tier, draft)
-    :points => faulty_points(source)
-  }
+// Describes each annotation or point that's at fault on the draft's tiers.
+pub fn describe(grid: [GridTier], draft: Draft) -> List<Text> {
+  draft.sources.flat_map(source => match source.role.kind {
+    :intervals(tier) => faulty_annotations(grid[source.at], tier, draft)
+    :points => faulty_points(grid[source.at])
+  })
 }
 
 fn faulty_points(source: GridTier) -> List<Text> {

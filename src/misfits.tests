@@ -3,9 +3,8 @@ import ./sources { Selection }
 
 // Describes the faults of the last tier.
 fn faults(grid: [GridTier]) -> List<Text> {
-  selected = sources.select(grid, Selection { speaker: "A" })
-  last = selected[selected.size - 1]
-  describe(grid[last.at], last.role.kind, drafts.gather(grid, selected, "A", 300))
+  draft = drafts.gather(grid, sources.select(grid, Selection { speaker: "A" }), "A", 300)
+  describe(grid, Draft { ..draft, sources: draft.sources.last_items(1) })
 }
 
 test "an annotation that's wrong in itself is named once, with its tier and start" {
