@@ -42,20 +42,21 @@ pub fn revise<E>(path: Path, out: Path?, change: pure fn(edit Interview) -> Text
   // A copy is private unless it was found that it needn't be.
   claim before io.save_new(saved, _, _) { privacy.may_share(out: saved) returned true }
 
-  if out is some(new_path) {
-    return derive(path, new_path, file => {
-      var interview = interviews.decode(file)
-      report = change(edit interview)
-      (interview.encode(), report)
-    })
-  }
+  if out is some(new_path) { return derive(path, new_path, file => revised(file, change)) }
 
   var report = ""
   io.update(path, file => {
-    var interview = interviews.decode(file else fail io.error(path, :missing))
-    report = change(edit interview)
-    interview.encode()
+    (contents, said) = revised(file else fail io.error(path, :missing), change)
+    report = said
+    contents
   })
 
   report
+}
+
+// Returns the file's new bytes, and what `change` had to say.
+fn revised<E>(file: [u8], change: pure fn(edit Interview) -> Text fails E) -> (List<u8>, Text) {
+  var interview = interviews.decode(file)
+  report = change(edit interview)
+  (interview.encode(), report)
 }
