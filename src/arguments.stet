@@ -62,7 +62,7 @@ pub MeasuredOrNone is Shown, FromText {
 pub type Label = Text
   where is_label(it), "must be UTF-8, with no tabs, line breaks or other control characters"
 
-pub type Labels = List<Label> where it.size > 0
+pub type TypedLabels = List<Label> where it.size > 0
 
 fn is_label(text: Str) -> Bool {
   labels.printable(text) == text and system.raw_name_bytes(text) == text.bytes

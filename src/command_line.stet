@@ -1,7 +1,7 @@
 // The commands and their options. The comments on those are printed as the help.
 import cli
 import ./addresses { Address }
-import ./arguments { Label, Labels, Measured, MeasuredOrNone, Pause, Seconds }
+import ./arguments { Label, Measured, MeasuredOrNone, Pause, Seconds, TypedLabels }
 
 // Edits the annotations of an interview, and keeps every tier valid.
 //
@@ -23,7 +23,7 @@ pub type Command =
   | show(address: Address?)                     // list the annotations, or those at an address
   | add(parent: Address, label: Label, Adding)  // add a timed utterance, word or sound
   // fill a parent with parts that have only an order
-  | divide(parent: Address, labels: Labels, Saving)
+  | divide(parent: Address, labels: TypedLabels, Saving)
   | translate(utterance: Address, text: Label, Saving)  // hang a translation from an utterance
   | label(address: Address, text: Label, Labeling)  // give a label, or correct one
   | remove(address: Address, Saving)  // remove an unlabeled annotation and its dependents

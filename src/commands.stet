@@ -22,16 +22,14 @@ pub fn run(path: Path, command: Command) -> Outcome {
     :show(address) => Outcome { output: show(storage.load(path), address) }
     :add(parent, label, given) =>
       make_edit(path, given.out, parent, interview => planning.add(given, label, interview))
-    :divide(parent, parts, given) =>
-      make_edit(path, given.out, parent, _ => :divide(parts.map(each => each)))
+    :divide(parent, parts, given) => make_edit(path, given.out, parent, _ => planning.divide(parts))
     :translate(utterance, text, given) =>
       make_edit(path, given.out, utterance, _ => :translate(text))
     :label(address, text, given) =>
       make_edit(path, given.out, address, _ => :relabel(text, given.was))
     :remove(address, given) => make_edit(path, given.out, address, _ => :remove)
-    :split(address, given) => make_edit(path, given.out, address, interview => {
-      :split(planning.cut(given, interview), given.tail)
-    })
+    :split(address, given) =>
+      make_edit(path, given.out, address, interview => planning.split(given, interview))
     :join(address, given) => make_edit(path, given.out, address, _ => :join)
     :move(address, given) =>
       make_edit(path, given.out, address, interview => planning.move(given, interview))

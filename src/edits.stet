@@ -12,7 +12,7 @@ import ./tracks { Place, Track }
 
 pub type Edit =
   | add(start: Millis, end: Millis, label: Text)
-  | divide(labels: Labels)
+  | divide(labels: PartLabels)
   | translate(label: Text)
   | relabel(label: Text, was: Text)
   | remove
@@ -21,7 +21,7 @@ pub type Edit =
   | move_edges(start: Edge, end: Edge, is_alone: Bool)
   | shift(offset: Int, is_alone: Bool)
 
-type Labels = List<Text> where it.size > 0
+type PartLabels = List<Text> where it.size > 0
 
 // Returns the track with `change` made at `target`, which is none for the speaker's own address.
 pub fn apply(track: Track, target: Place?, change: Edit) -> Track {

@@ -1,5 +1,5 @@
 // Turns a command's options into an edit, with a measured time in place of each edge that's named.
-import ./arguments { MeasuredOrNone }
+import ./arguments { MeasuredOrNone, TypedLabels }
 import ./command_line { Adding, Moving, Splitting }
 import ./edits { Edit }
 import ./interviews { Interview }
@@ -16,7 +16,14 @@ pub fn add(given: Adding, label: Str, interview: Interview) -> Edit {
   :add(given.start.millis_in(interview), given.end.millis_in(interview), label)
 }
 
-pub fn cut(given: Splitting, interview: Interview) -> Cut {
+// An edit takes any text, since only a label that's typed has to be free of control characters.
+pub fn divide(parts: TypedLabels) -> Edit { :divide(parts.map(label => Text(label))) }
+
+pub fn split(given: Splitting, interview: Interview) -> Edit {
+  :split(cut(given, interview), given.tail)
+}
+
+fn cut(given: Splitting, interview: Interview) -> Cut {
   claim if succeeds and given.at is some(wanted) {
     result is :at(time) and wanted.stands_for(time, interview)
   }
