@@ -10,6 +10,7 @@ import ./grid_text
 import ./interviews
 import ./labels
 import ./refusals
+import ./shortening
 
 // A file is only ever written whole, by the calls that replace it in one step or not at all.
 claim never uses files except [files.read, io.update, io.save_new, io.save_new_private]
@@ -41,7 +42,7 @@ fn main() -> u8 {
     }
   }
 
-  for line in refusals.shortened(outcome.warnings) { tell("warning: {line}") }
+  for line in shortening.as_lines(outcome.warnings) { tell("warning: {line}") }
   io.with_stdout(add => add(outcome.output)) catch e {
     return report(file_failed, "the command was carried out, but its output was lost: {e}")
   }

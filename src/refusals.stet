@@ -1,5 +1,6 @@
 // The reasons for refusing an edit, an import or an export, and how they're worded.
 import ./addresses { Address, EdgeAddress, address_of }
+import ./shortening
 import ./times { Millis, seconds }
 import ./tracks { Place, Tier, Track }
 
@@ -64,7 +65,7 @@ pub Refusal is Shown {
       :not_an_utterance => "only an utterance can have a translation"
       :translated(other) =>
         "there's already a translation, {other}, which the label command can correct"
-      :discards(lost) => "it would discard {listed(lost)}"
+      :discards(lost) => "it would discard {shortening.in_one_line(lost)}"
       :replaces(target) =>
         "it would discard the label of {target} (to correct a label, give the old one with --was)"
       :not_labeled(target) => "--was doesn't match {target}"
@@ -80,20 +81,12 @@ pub Refusal is Shown {
         "{target} has no measured time to move, and an estimate isn't one"
       :unmeasured_edge(edge) => "{edge} has no measured time, and an estimate isn't one"
       :out_of_range => "it would put a time before 0 or after {seconds(times.latest)}"
-      :no_room(squeezed) => "it would leave no room for {listed(squeezed)}"
+      :no_room(squeezed) => "it would leave no room for {shortening.in_one_line(squeezed)}"
       :no_length(target) => "{target} has no length, so move its edge first"
       :would_overlap(first, second) => "{first} would overlap {second}"
       :would_stray(child, parent) => "{child} wouldn't be inside {parent}"
     }
   }
-}
-
-// A mistyped time can pass over the whole interview, so only this many labels are named at once.
-const most_named = 50
-
-fn listed(all: [Named]) -> Text {
-  named = all.first_items(most_named).map(each => "{each}").join(", ")
-  if all.size > most_named { "{named} and {all.size - most_named} more" } else { named }
 }
 
 // For a time that could be on either side of an unmeasured boundary.
@@ -112,10 +105,4 @@ pub fn order_unknown(track: Track, time: Millis, boundary: Size) -> Refusal {
 // What's in the way of an import or an export. It's all told at once, to be mended in one sitting.
 pub data Problems { all: List<Text> }
 
-pub fn Problems.lines(self) -> List<Text> { shortened(@all) }
-
-pub fn shortened(all: [Text]) -> List<Text> {
-  var lines = copy all.first_items(most_named)
-  if all.size > most_named { lines.push("and {all.size - most_named} more") }
-  lines
-}
+pub fn Problems.lines(self) -> List<Text> { shortening.as_lines(@all) }
