@@ -5,6 +5,7 @@ import ./labels { keeps_labels, same_labels, same_writing }
 import ./layers { has_room, is_valid, keeps_parents }
 import ./moving { Edge }
 import ./refusals { Refusal }
+import ./relabeling
 import ./removing
 import ./splitting { Cut }
 import ./times { Millis }
@@ -49,8 +50,8 @@ pub fn apply(track: Track, target: Place?, change: Edit) -> Track {
         same_labels(track, result) and keeps_parents(track, result)
       :split(_, _) | :join => same_writing(track, result)
       :add(_, _, _) | :divide(_) | :translate(_) | :remove => keeps_labels(track, result, "")
-      :relabel(_, was) =>
-        target is some(place) and keeps_labels(track, result, removing.given_up(track, place, was))
+      :relabel(_, was) => target is some(place)
+        and keeps_labels(track, result, relabeling.given_up(track, place, was))
     }
   }
 
@@ -61,7 +62,7 @@ pub fn apply(track: Track, target: Place?, change: Edit) -> Track {
     :add(start, end, label) => adding.add(track, target, start, end, label)
     :divide(parts) => adding.divide(track, annotation(target), parts)
     :translate(label) => adding.translate(track, annotation(target), label)
-    :relabel(label, was) => removing.relabel(track, annotation(target), label, was)
+    :relabel(label, was) => relabeling.relabel(track, annotation(target), label, was)
     :remove => removing.remove(track, annotation(target))
     :split(cut, tail) => splitting.split(track, annotation(target), cut, tail)
     :join => joining.join(track, annotation(target))
@@ -80,7 +81,7 @@ spec fn is_carried_out(before: Track, after: Track, target: Place?, change: Edit
     :add(start, end, label) => adding.is_added(before, after, place, start, end, label)
     :divide(parts) => adding.is_divided(before, after, place, parts)
     :translate(label) => adding.is_translated(before, after, place, label)
-    :relabel(label, _) => removing.is_relabeled(before, after, place, label)
+    :relabel(label, _) => relabeling.is_relabeled(before, after, place, label)
     :remove => removing.is_removed(before, after, place)
     :split(cut, tail) => splitting.is_split(before, after, place, cut, tail)
     :join => joining.is_joined(before, after, place)

@@ -2,6 +2,7 @@
 import crc
 import ./addresses { Address }
 import ./layers
+import ./relabeling
 import ./tracks { Annotation, Place, Tier, Track }
 import ./wire
 
@@ -35,6 +36,16 @@ pub fn file_of(all_tracks: [Track]) -> List<u8> { wrapped(wire.encode(all_tracks
 pub fn place(track: Track, path: Str) -> Place {
   address = Address.read("{track.speaker}:{path}") else panic("a test's address is well formed")
   address.find_in(track) else panic("it has steps")
+}
+
+// Returns the track with no label at each of these addresses.
+pub fn cleared(take track: Track, paths: [Str]) -> Track {
+  for path in paths {
+    target = place(track, path)
+    track = relabeling.relabel(track, target, "", track.at(target).label)
+  }
+
+  track
 }
 
 // Draws a tier in one line, as in `1000 the ?, ? cat 2000`, once the track is seen to be valid.
