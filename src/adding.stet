@@ -26,7 +26,7 @@ pub fn add(track: Track, parent: Place?, start: Millis, end: Millis, label: Str)
   claim if succeeds { is_added(track, result, parent, start, end, label) }
 
   // It only says that it would overlap an annotation when it must.
-  claim if fails Refusal.overlaps(named) { is_in_the_way(track, named, start, end) }
+  claim if fails Refusal.would_overlap(named) { is_in_the_way(track, named, start, end) }
 
   if end <= start { fail Refusal.ends_too_soon }
 
@@ -199,7 +199,9 @@ pub fn divide(track: Track, parent: Place, part_labels: [Text]) -> Track {
   require not part_labels.is_empty()
 
   tier = parts_tier(parent)
-  if track.inside(parent, tier).first() is some(part) { fail Refusal.overlaps(name(track, part)) }
+  if track.inside(parent, tier).first() is some(part) {
+    fail Refusal.would_overlap(name(track, part))
+  }
 
   proof is_one_step(track, parent, tier)
   edited = fill(track, parent, tier, part_labels)

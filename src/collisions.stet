@@ -57,7 +57,7 @@ fn closed_pause(track: Track, slot: Size) -> Refusal {
   left = siblings.last_where(place => track.at(place).end < slot)
   right = siblings.first_where(place => track.at(place).start >= slot)
   if left is some(first) and right is some(second) {
-    return :would_overlap(name(track, first), name(track, second))
+    return :neighbors_cross(name(track, first), name(track, second))
   }
 
   child = left else right else panic("a parent with no parts would have been squeezed")

@@ -9,7 +9,7 @@ import ./tracks { Annotation, Place, Tier, Track }
 // first and last that they could.
 pub fn explain(track: Track, parent: Place?, start: Millis, end: Millis) -> Refusal {
   proved require is_layered(track)
-  claim if result is :overlaps(named) { is_in_the_way(track, named, start, end) }
+  claim if result is :would_overlap(named) { is_in_the_way(track, named, start, end) }
 
   first = boundaries.slots_for(track, start).0
   last = boundaries.slots_for(track, end - 1).1
@@ -19,7 +19,7 @@ pub fn explain(track: Track, parent: Place?, start: Millis, end: Millis) -> Refu
   (before_end, after_start) = (last_before(track, end), first_after(track, start))
   for place in possible {
     if track.at(place).start <= before_end and after_start <= track.at(place).end {
-      return :overlaps(name(track, place))
+      return :would_overlap(name(track, place))
     }
   }
 

@@ -20,7 +20,7 @@ pub Named is Shown {
 pub type Refusal =
   | no_parts(Tier)
   | ends_too_soon
-  | overlaps(Named)
+  | would_overlap(Named)
   | could_overlap(first: Named, last: Named)
   | leaves_parent(Named)
   | order_unknown(time: Millis, edge_name: Text, Named)
@@ -42,7 +42,7 @@ pub type Refusal =
   | out_of_range
   | no_room(List<Named>)
   | no_length(Named)
-  | would_overlap(Named, Named)
+  | neighbors_cross(first: Named, second: Named)
   | would_stray(child: Named, parent: Named)
 
 pub Refusal is Shown {
@@ -50,7 +50,7 @@ pub Refusal is Shown {
     match self {
       :no_parts(tier) => "nothing goes inside a {tier.name}"
       :ends_too_soon => "an annotation has to end after it starts"
-      :overlaps(other) => "it would overlap {other}"
+      :would_overlap(other) => "it would overlap {other}"
       :could_overlap(first, last) => {
         others = if first == last { "{first}" } else { "anything from {first} to {last}" }
         "there's no pause that it fits in, and it could overlap {others}"
@@ -83,7 +83,7 @@ pub Refusal is Shown {
       :out_of_range => "it would put a time before 0 or after {seconds(times.latest)}"
       :no_room(squeezed) => "it would leave no room for {shortening.in_one_line(squeezed)}"
       :no_length(target) => "{target} has no length, so move its edge first"
-      :would_overlap(first, second) => "{first} would overlap {second}"
+      :neighbors_cross(first, second) => "{first} would overlap {second}"
       :would_stray(child, parent) => "{child} wouldn't be inside {parent}"
     }
   }

@@ -7,8 +7,8 @@ pub type Millis = u32
 // out for themselves, so that they don't share a slip in it.
 pub const latest: Millis = u32.max_value()
 
-// What can be said of when a boundary is. This is only for showing: no edit takes one, and no file
-// holds one.
+// What can be said of when a boundary is. A listing shows it, and an export writes an estimate with
+// a point that marks it as one. No edit takes an estimate, and an interview's own file holds none.
 pub type Reading = measured(Millis) | estimated(Int) | unknown
 
 pub spec fn adds_no_time(before: [Millis?], after: [Millis?]) -> Bool {
