@@ -1,10 +1,14 @@
 # tiers
 
-A command that edits the annotations of an interview. Each speaker has four tiers: utterances contain words, words contain sounds, and a translation hangs from an utterance. The tiers share a table of boundaries, some with a measured time and some with only an order. When you split, join or move an annotation, the table and the other tiers follow, or else the edit is refused and the file stays as it was. [FORMAT.md](FORMAT.md) describes the file.
+`tiers` is a command for sociolinguists who annotate recorded interviews. You use it to mark who said what and when, to correct those boundaries, and to list each place where a sound occurs. It can start from a Praat TextGrid, such as one that a forced aligner made, and it can write one for Praat.
 
-Build it with `stet release -o out/tiers`, and put `out` on your PATH.
+Each speaker has four layers of annotations, called *tiers*. Utterances contain words, words contain sounds, and a translation hangs from an utterance. The tiers share their boundaries, some of which have a measured time, while others have only an order. When you split, join or move an annotation, the other tiers follow. If they can't, or if someone's label would be lost, the edit is refused and the file stays as it was. [FORMAT.md](FORMAT.md) describes the file.
+
+Build it with `stet release -o out/tiers`, and put the folder `out` on your PATH. The examples on this page follow on from one another, so run them in order, starting in an empty folder.
 
 ## A first session
+
+This starts a file for the speakers ANN and INT, and divides an utterance into words. It then measures one word, divides that into sounds and looks one of them up. The last edit is refused, since it would leave no room for "sat".
 
     $ tiers talk.tier new ANN INT
     $ tiers talk.tier add ANN "the cat sat" --start 1 --end 2.8
@@ -28,11 +32,13 @@ Build it with `stet release -o out/tiers`, and put `out` on your PATH.
 
 `ANN:1.2.3` is an *address*: the third sound of the second word of ANN's first utterance. `ANN:1.t` is that utterance's translation. Addresses count from the left, so an edit can change those after it.
 
-Times are in seconds, to the millisecond. `~` marks an estimate, which is only for showing, and `?` a boundary with no measured time on one side to estimate from. An edit prints the annotations from the first whose line it changed to the last, with tabs between the columns.
+Times are in seconds, to the millisecond. `~` marks an estimate, which is never saved as a measurement, and `?` marks a boundary with no measured time on one side to estimate from.
+
+An edit prints the annotations from the first whose line it changed to the last, with tabs between the columns. It doesn't count a line as changed if only its address changed, so use `show` to see the new addresses.
 
 ## Commands
 
-Each follows `tiers FILE`, and has its own `--help`.
+Each command follows `tiers FILE`, and has its own `--help`.
 
 | Command | What it does |
 |-|-|
@@ -52,43 +58,71 @@ Each follows `tiers FILE`, and has its own `--help`.
 | `move ADDRESS [--start T] [--end T] [--alone]` | Moves or measures a boundary, or with `none` for T, leaves it only its order. Whatever shares the boundary follows. With `--alone`, a neighbor or a parent stays where it is. |
 | `move ADDRESS --by SECONDS [--alone]` | Shifts every measured time in an annotation. |
 
-T is a time in seconds, or an *edge*: an annotation's address followed by `.start` or `.end`, such as `INT:2.end`, `ANN:3.2.1.start` or `ANN:3.t.end`. This starts an answer just as the question ends:
+A join and a split don't always undo each other. After both, the whole translation is on the first half, even if it was the second's.
 
-    $ tiers talk.tier move ANN:3 --start INT:2.end
+### Times and edges
 
-An edge may be any speaker's, or the edited annotation's own. It stands for the time that `show` lists for it before the edit, and the edit goes as if you'd typed that. It makes no link, so if the question's end moves later, the answer stays. An edge that's shown with `~` or `?` is refused, since an estimate is never saved as a measurement: measure it first with `move`. `--by` and `--pause` take only numbers.
+T is a time in seconds, or an *edge*: an annotation's address followed by `.start` or `.end`, such as `INT:2.end`, `ANN:3.2.1.start` or `ANN:3.t.end`. This adds a question and an answer, and then starts the answer just as the question ends:
+
+    $ tiers talk.tier add INT "how many" --start 3 --end 4.2
+    INT:1	utterance	3.000	4.200	how many
+    $ tiers talk.tier add ANN "two cats" --start 4.5 --end 5.4
+    ANN:2	utterance	4.500	5.400	two cats
+    $ tiers talk.tier move ANN:2 --start INT:1.end
+    ANN:2	utterance	4.200	5.400	two cats
+
+An edge may be any speaker's, or the edited annotation's own. It stands for the time that `show` lists for it before the edit, and the edit goes as if you'd typed that. It makes no link, so if the question's end moves later, the answer stays. An edge that's shown with `~` or `?` is refused by name, since an estimate is never saved as a measurement. Measure it first with `move`. `--by` and `--pause` take only numbers.
 
 If an `add` is refused for an overlap, it names the first sibling that the measured times show it to overlap. If they single out none, it names the first and the last that it could overlap.
 
 Times run from 0 to 4294967.295. An edit is refused if it would leave an annotation no length at either limit, such as from `?` to 0.000. A file that already has one still opens, and moving that edge mends it.
 
+### Labels and copies
+
 `--was` and `--tail` match as `find` does: it doesn't matter whether an accent is a separate character, but case does, and so does a missing or different accent. A split's halves keep the characters that were saved, and a new label is saved just as it's typed.
 
-An edit replaces FILE, unless `--out NEW_FILE` names a file that doesn't exist yet. Put `--` before a label that starts with a dash. Options can't follow it, so `--out` goes before `--`, as in `divide ANN:1 --out copy.tier -- cat -s`. In `divide`, an `--out` or `--out=…` after `--` is a bad command line, and nothing is written.
+An edit replaces FILE, unless `--out NEW_FILE` names a file that doesn't exist yet. Put `--` before a label that starts with a dash. Options can't follow it, so `--out` goes before `--`:
+
+    $ tiers talk.tier divide ANN:2 --out copy.tier -- two cat -s
+    ANN:2.1	word	4.200	~4.600	two
+    ANN:2.2	word	~4.600	~5.000	cat
+    ANN:2.3	word	~5.000	5.400	-s
+
+In `divide`, an `--out` or `--out=…` after `--` is a bad command line, and nothing is written.
 
 An edit in place keeps the file's permissions. If everyone may read FILE, a copy has the permissions of any new file. Otherwise it has mode 0600 from the start, as it does when it leaves a private folder that FILE is in. A file that `import` or `export --out` makes is as private as a copy of its source would be. That can't protect a file on a disk that ignores modes, such as a FAT memory stick.
 
-It exits with 1 if an edit, an import or an export is refused or an address isn't found, 2 for a bad command line, and 3 if a file can't be read or written, is damaged or malformed, or is to be made but already exists. It also exits with 3 if an edit or an import was saved but its lines couldn't be printed, and the message then says so.
+### Exit codes
+
+The command exits with 1 if an edit, an import or an export is refused or an address isn't found, 2 for a bad command line, and 3 if a file can't be read or written, is damaged or malformed, or is to be made but already exists. It also exits with 3 if an edit or an import was saved but its lines couldn't be printed, and the message then says so.
 
 ## Praat TextGrids
 
-    $ tiers talk.tier import aligned.TextGrid
-    INT	1	1	1	0
-    ANN	2	3	4	0
-    $ tiers talk.tier export --out talk.TextGrid
+To work on an interview in Praat, export it, correct the grid there, save it as a text file, and import it under a new name. If you change nothing, you get exactly the same interview.
 
-Correct that grid in Praat, save it as a text file, and import it under a new name. If you change nothing, you get exactly the same interview.
+    $ tiers talk.tier export --out talk.TextGrid
+    $ tiers corrected.tier import talk.TextGrid
+    ANN	2	3	3	0
+    INT	1	0	0	0
+
+The import lists how many utterances, words, sounds and translations each speaker has. A grid from an aligner is imported in the same way.
+
+### Exporting
 
 An export gives each speaker five tiers, such as `ANN - utterances`, `ANN - words`, `ANN - sounds`, `ANN - translations` and `ANN - unmeasured`. An unmeasured boundary goes at its estimate, with a point marked `~` on the last of those. **After you measure such a boundary in Praat, delete its point.** An import gives a boundary only an order if one of its speaker's points is at the same millisecond, and takes every other as measured. So to move one without measuring it, move its point too. **A boundary that has lost its point counts as measured,** whether the point was deleted or nudged, since the grid can't show that it wasn't.
 
+An export ends at the last annotation, and not at the recording's end, which the file doesn't hold.
+
 An export is refused, with the annotations' addresses, if a boundary has no estimate, two of a speaker's boundaries would get the same time, or a label is `<none>` or has control characters. So is an interview with no annotations.
+
+### Importing
 
 An import reads Praat's long and short text forms, with LF or CRLF, in UTF-8 or, after a byte order mark, UTF-16.
 
 - A tier is named `CODE - KIND`, or just `KIND` for the `--speaker`. An interval tier's KIND is utterance, word, sound, phone or translation, with or without an s, and a point tier's is unmeasured. KIND's case doesn't matter. Any other tier is refused, as is a speaker's second of one kind, unless `--skip` gives its exact name. `--skip` leaves out every tier of that name, so to keep one of two that have the same name, rename the other first.
 - A speaker's points go with their interval tiers. If a `CODE - unmeasured` tier has any points, it's refused when none of that speaker's interval tiers is imported, as after a change of code, and skipping it is refused when any of them is. To leave out a speaker, skip all of their tiers.
 - Times are first rounded to the millisecond, halves up.
-- An empty text is a pause, `<none>` is an annotation with no label, and any other text is kept exactly.
+- An empty text is a pause, `<none>` is an annotation with no label, and any other text is kept exactly. So a pause that has a text, such as an aligner's `sp`, is imported as a word, and doesn't end an utterance.
 - A point at none of its speaker's boundaries is ignored. The import succeeds, but standard error gives the tier and time of up to 50 such points, and counts the rest. A point with a mark other than `~` or nothing is refused.
 - A speaker with words but no utterances gets an unlabeled one for each run of words. A gap of at least `--pause`, 0.3 seconds by default, starts the next.
 - Nothing is clipped or dropped to fit. It refuses a word or sound that isn't inside one parent, a translation without an utterance's exact span, an overlap, an annotation with no length, a time that a file can't hold and a label with control characters. It gives the tier, start and label of up to 50, and counts the rest.
