@@ -129,55 +129,31 @@ An import reads Praat's long and short text forms, with LF or CRLF, in UTF-8 or,
 
 ## What's proved
 
-For every edit that succeeds, on any file that was accepted:
+The compiler proves these for every file that's accepted, and for every edit or import that succeeds.
 
 - **The tiers stay valid.** Each word is inside an utterance, each sound is inside a word, and each translation has the span of an utterance. Annotations on a tier don't overlap, each ends at a later boundary than it starts, measured times agree with their order, and each boundary belongs to an annotation. A file that breaks one of those rules is never accepted.
-- **No annotation is squeezed against 0 or the latest time,** if none was before. That's checked on every call. In a file that already has one, it's only tested that an edit squeezes no other.
-- **Each label stays with its annotation.** A new label goes on the annotation that it was given for. A split divides the label between its halves, and drops only spaces at the cut. That the second half gets what `--tail` spells is checked on every call. A join has both labels in order. The only label that's ever lost is the one that `--was` spells out, however its accents were typed.
+- **Each label stays with its annotation.** A new label goes on the annotation that it was given for. A split divides the label between its halves, and drops only spaces at the cut. A join has both labels in order. The only label that's ever lost is the one that `--was` spells out, however its accents were typed.
 - **Each measured time stays with its annotation,** unless the edit changes that edge. A move gives the edges that it names just the times asked for, and `--by` shifts just the measured times from the annotation's start to its end. Whatever shares those boundaries follows, or with `--alone`, only the annotation's own dependents do.
-- **No estimate is saved as a measurement.** The only new times are those that the edit gives or shifts. An unmeasured edge that the edit doesn't move stays unmeasured, unless it's caught between a new time and an equal one that was already measured.
-- **A named edge gives exactly its measured time** to the `--start`, `--end` or `--at` that names it, and never an estimate.
-- **Nothing else comes or goes.** Each tier keeps its annotations in order, apart from those that the edit adds, removes, splits or joins. A split may also cut one unlabeled word and one unlabeled sound. A move changes no annotation's parent.
-- **The edit is made to the speaker that was named,** and other speakers' tiers don't change, even if it names their edges.
+- **No edit saves an estimate as a measurement.** The only new times are those that the edit gives or shifts, and a named edge gives exactly its measured time. An unmeasured edge that the edit doesn't move stays unmeasured, unless it's caught between a new time and an equal one that was already measured. Working out estimates never changes a measured time, or counts an estimate as one.
+- **Nothing else comes or goes.** Each tier keeps its annotations in order, apart from those that the edit adds, removes, splits or joins. A split may also cut one unlabeled word and one unlabeled sound. A move changes no annotation's parent. Only the named speaker's tiers change, even if the edit names another's edges.
+- **`remove` and `label` are refused when a label is at stake.** `remove` is refused just when a label would be lost, and finds each such label. `label` is refused, with the old label, whenever it would replace one that `--was` doesn't spell out, and never when `--was` does.
+- **A refused `add` only says that it would overlap an annotation when it must,** whatever times the unmeasured boundaries really have, to the microsecond.
+- **An interview's bytes are accepted again, and read back exactly the same.** No two speakers in it have the same code.
+- **An import keeps every label** of every tier that wasn't skipped, with its speaker and tier. Each edge has the grid's time, unless its speaker has a point there, and then it has only an order. A speaker's points are never left out while their interval tiers are imported, or imported while those are left out.
 
-It's also proved that:
-
-- `remove` is refused just when a label would be lost, and its refusal lists each such label, though the message stops at 50. `label` is refused, with the old label, whenever it would replace one that `--was` doesn't spell out, and never when `--was` does.
-- A refused `add` only says that it would overlap an annotation when it must, whatever times the unmeasured boundaries really have, to the microsecond. That it names the first such sibling, or else the first and last that it could overlap, is only tested.
-- The bytes of every interview are accepted again, and read back exactly the same. No two speakers in an interview have the same code.
-- Working out estimates never changes a measured time, and never counts an estimate as measured. Printing the `~` is only tested.
-
-These proofs leave some things to the tests:
-
-- Reading the command line, finding the annotation that an address or an edge names, saving the file and wording a refusal.
-- Whether two unmeasured edges are one boundary. So where edges are unmeasured, only a move is proved to keep each word and sound in the *same* parent.
-- When an edit is refused, apart from `remove` and `label`, and that the program doesn't crash.
-
-For TextGrids:
-
-- **An import that succeeds keeps every label** of every tier that wasn't skipped, with its speaker and tier. Each edge has the grid's time, unless its speaker has a point there, and then it has only an order. For annotations with unmeasured edges, it's only tested that they keep their order and their parents, and that a repeated label is kept each time. Reading the grid's text, rounding its times and understanding its tiers' names are only tested too.
-- **A speaker's points are never left out while their interval tiers are imported,** or imported while those are left out. That each point is then either used or reported is only tested.
-- **An imported interview's tiers are valid,** which is checked on every call.
-- **Importing what was exported gives exactly the same interview.** This too is checked on every call: an export imports its own text before it prints or saves it.
+Four more rules are checked on every call, so the command stops rather than break them. No edit squeezes an annotation against 0 or the latest time, if none was squeezed before. A split's second half gets what `--tail` spells. An imported interview's tiers are valid. Importing what was exported gives exactly the same interview.
 
 ## What's only tested
 
-Long runs of random edits are compared with two plain models, one for measured times and one for any mix of measured and unmeasured boundaries. That tests:
+Everything else is only tested. The tests compare random edits and grids with slow, plain models, and run the command on examples and on a simulated disk that fails.
 
-- That an edit is refused only when it has to be, and always when an estimate would have to decide. That includes edits at 0 and the latest time.
-- That `--tail` finds the ending that it spells, however either has its accents.
-- Which unmeasured edges share a boundary afterward, and that children stay with the right parent through edits other than a move, such as a split at an unmeasured word.
-- That a refusal's message names just the labels at stake, at their addresses. For a split, that's the outermost one that it would cut through.
-- That each address finds its annotation, and that `show` and `find` list the right ones.
-
-Random commands that name edges are compared with the same commands with the times retyped from `show`. That tests that edges are read, and looked up before the edit, and that the file, the lines and the refusals are the same.
-
-Random grids are compared with a plain model of an import. That tests that it's refused just when it has to be, names just the annotations at fault, and adds nothing but the utterances for runs of words. Random grids with tiers missing or skipped test that each point of an imported speaker is used, reported or refused. Random interviews test that an export with nothing in its way succeeds.
-
-Examples and simulations test:
-
-- Reading the command line, including `--out` and labels that start with a dash, the estimates' values, the lines that an edit prints, and refusing a file whose checksum is wrong.
-- That the edited interview is what's written to the file, that a refusal leaves the file alone, that a crash, a power cut or a failing disk leaves the old file or the new one, and that edits made at the same time are all kept.
-- A TextGrid's forms, encodings and layout, an export's refusals, and that an import or an export makes a whole file or none. SIGKILL or a power cut can leave a hidden temporary file beside it.
-- Who can read a copy, an import or an export, even while it's being written, for the modes and POSIX access lists of the original and its folders. Other kinds of access list, such as those of macOS and NFS 4, aren't looked at.
-- Size. On a million sounds, an edit takes under a second and up to about 400 MB, and an import or an export about 2 seconds and 800 MB, or twice that memory from UTF-16. An interview of 78,000 annotations goes either way in about 0.1 seconds.
+- **Reading the command line** is tested, including `--out`, labels that start with a dash, and finding the annotation that an address or an edge names. Commands that name edges are compared with the same commands with the times retyped from `show`.
+- **Whether a command is refused** is tested, apart from what's proved above for `remove` and `label`. An edit, an import or an export is refused only when it has to be, and an edit always is when an estimate would have to decide. `--tail` finds the ending that it spells, however either has its accents. It's also only tested that the program doesn't crash.
+- **What's printed** is tested. That covers the lines of `show`, `find` and each edit, the estimates' values and their `~`, and the wording of a refusal. A refusal names just the labels or annotations at fault, up to 50. For a split that's the outermost one that it would cut through, and for an `add` it's the first sibling that it must overlap, or else the first and last that it could.
+- **Which unmeasured edges share a boundary** after an edit is tested. So where edges are unmeasured, it's only tested that each word and sound keeps the same parent through an edit other than a move.
+- **Editing a file that already has a squeezed annotation** is tested to squeeze no other.
+- **TextGrids' text** is tested, including its forms, encodings and layout, rounding its times and understanding its tiers' names.
+- **The rest of an import** is tested. It adds nothing but the utterances for runs of words, and each point of an imported speaker is used, reported or refused. Annotations with unmeasured edges keep their order and their parents, and a repeated label is kept each time.
+- **Saving** is tested. The edited interview is what's written, a refusal leaves the file alone, edits made at the same time are all kept, and a file whose checksum is wrong is refused. A crash, a power cut or a failing disk leaves the old file or the new one, and an import or an export makes a whole file or none.
+- **Who can read a copy, an import or an export** is tested, even while it's being written, for the modes and POSIX access lists of the original and its folders. Other kinds of access list, such as those of macOS and NFS 4, aren't looked at.
+- **Large interviews** are tested. On a million sounds, an edit takes under a second and up to about 400 MB. An import or an export takes about 2 seconds and 800 MB, or twice that memory from UTF-16. An interview of 78,000 annotations goes either way in about 0.1 seconds.
