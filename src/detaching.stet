@@ -55,6 +55,7 @@ pub fn detached(track: Track, target: Place, at_start: Bool, at_end: Bool) -> Tr
       }
     }
   } by {
+    // Annotations never cross, so one that meets the target is inside it or all around it.
     nests(track, target, tier, each)
   }
 

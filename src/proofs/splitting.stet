@@ -52,6 +52,7 @@ proof fn only_family_is_cut(track: Track, target: Place, boundary: Size) {
       }
     }
   } by {
+    // It meets the target, and annotations never cross.
     if each.start < boundary < each.end { nests(track, target, tier, each) }
   }
 
