@@ -156,4 +156,4 @@ Everything else is only tested. The tests compare random edits and grids with sl
 - **The rest of an import** is tested. It adds nothing but the utterances for runs of words, and each point of an imported speaker is used, reported or refused. Annotations with unmeasured edges keep their order and their parents, and a repeated label is kept each time.
 - **Saving** is tested. The edited interview is what's written, a refusal leaves the file alone, edits made at the same time are all kept, and a file whose checksum is wrong is refused. A crash, a power cut or a failing disk leaves the old file or the new one, and an import or an export makes a whole file or none.
 - **Who can read a copy, an import or an export** is tested, even while it's being written, for the modes and POSIX access lists of the original and its folders. Other kinds of access list, such as those of macOS and NFS 4, aren't looked at.
-- **Large interviews** are tested. On a million sounds, an edit takes under a second and up to about 400 MB. An import or an export takes about 2 seconds and 800 MB, or twice that memory from UTF-16. An interview of 78,000 annotations goes either way in about 0.1 seconds.
+- **Large interviews** are tested. On a million sounds, an edit takes under a second and up to about 400 MB, or 650 MB to refuse a move that passes over nearly all of them. An import or an export takes about 2 seconds and 800 MB, or twice that memory from UTF-16. An interview of 78,000 annotations goes either way in about 0.1 seconds.
