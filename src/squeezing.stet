@@ -1,9 +1,9 @@
 // Finds the annotations that an edit squeezes against time 0 or the latest time.
 //
-// Each edit that makes a time or an annotation asks here, and words its own refusal. The others are
-// proved to need no check.
-//
 // A file may already have some. They don't stop an edit, so that they can be mended one by one.
+//
+// Each edit that makes a time or an annotation asks here, and words its own refusal. A relabel, a
+// remove and a join make neither, so they have only a claim that they leave room.
 import ./layers { has_room, is_layered }
 import ./times
 import ./tracks { Place, Tier, Track }
