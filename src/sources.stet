@@ -52,6 +52,24 @@ pub fn select(grid: [GridTier], selection: Selection) -> List<Source> {
   meanings = grid.map(tier => meaning_of(tier, selection.speaker))
   clashing = clashing_names(grid, meanings)
   for at, tier in grid {
+    // The prover can find these by itself, but only by its longer search.
+    invariant if problems.is_empty() {
+      every done in 0..at {
+        selection.skip.has(grid[done].name) or any source in found { source.at == done }
+      }
+    }
+
+    // Each source is a tier that's been passed, and no later one can take its role.
+    invariant every source in found {
+      source.at < at
+        and not selection.skip.has(grid[source.at].name)
+        and meanings[source.at] == :usable(source.role)
+        and taken.has(source.role)
+        and every other in found {
+          if other.role == source.role { other.at == source.at }
+        }
+    }
+
     if selection.skip.has(tier.name) { continue }
 
     if meanings[at] is :usable(role) and is_code(role.speaker) and not taken.has(role) {
